@@ -107,3 +107,17 @@ proof fn not_both_on_edge(weight: Point, a: Point, b: Point, dx: Int, dy: Int) {
   prove turn(weight, a, b) * dy
     == reach(weight, b, dx, dy) * (a.x - weight.x) - reach(weight, a, dx, dy) * (b.x - weight.x)
 }
+
+pub proof fn inside_has_feet_all_round(weight: Point, feet: [Point]) {
+  claim if is_inside(weight, feet) {
+    (any foot in feet { foot.x > weight.x })
+      and (any foot in feet { foot.x < weight.x })
+      and (any foot in feet { foot.y > weight.y })
+      and (any foot in feet { foot.y < weight.y })
+  }
+
+  if is_inside(weight, feet) {
+    prove is_stopped(weight, feet, 1, 0) and is_stopped(weight, feet, -1, 0)
+    prove is_stopped(weight, feet, 0, 1) and is_stopped(weight, feet, 0, -1)
+  }
+}

@@ -1,0 +1,99 @@
+// The machine: the shape of its legs, its motors and where its weight is.
+import arrays
+import json { Json }
+
+// These ranges are far past any hobby robot. They keep the geometry from overflowing.
+pub type Length = Int where 0 <= it <= 10_000        // millimeters
+pub type Offset = Int where -10_000 <= it <= 10_000  // millimeters from the middle of the body
+pub type Grams = Int where 0 <= it <= 1_000_000
+pub type Angle = Int where -180 <= it <= 180              // degrees
+pub type Speed = Int where 1 <= it <= 1_000_000           // degrees a second
+pub type Steps = Int where -1_000_000 <= it <= 1_000_000  // the motor's own units
+
+pub table Leg  | label: Str | title: Str     | is_left: Bool {
+  left_front   | "LF"       | "left front"   | true
+  left_middle  | "LM"       | "left middle"  | true
+  left_rear    | "LR"       | "left rear"    | true
+  right_front  | "RF"       | "right front"  | false
+  right_middle | "RM"       | "right middle" | false
+  right_rear   | "RR"       | "right rear"   | false
+}
+
+pub type Joint = hip | lift | knee
+
+pub data Motor {
+  low: Angle,
+  high: Angle,
+  top_speed: Speed,
+  // The motor's position when the joint is at 0 degrees.
+  zero: Steps,
+  // What turning the joint by 90 degrees adds to that. It's negative if the motor is reversed.
+  quarter_turn: Steps,
+}
+  where low <= high, "the lowest angle can't be above the highest",
+    quarter_turn != 0, "a motor has to move some steps in 90 degrees"
+
+// A leg with every joint at 0 sticks straight out from its mount, with its shin pointing down.
+pub data Limb {
+  mount_x: Offset,
+  mount_y: Offset,
+  // Which way it sticks out, counterclockwise from forward.
+  direction: Angle,
+  hip_length: Length,
+  thigh_length: Length,
+  shin_length: Length,
+  // This weight is taken to be at the knee.
+  grams: Grams,
+  motors: [Motor; 3],
+}
+
+pub data Robot {
+  limbs: [Limb; 6],
+  body_grams: Grams,
+  weight_x: Offset,
+  weight_y: Offset,
+  // A foot that's no higher than this touches the ground.
+  ground_tolerance: Length,
+  // Two grounded feet can change their spacing by this much without sliding, since legs flex.
+  slip_tolerance: Length,
+} where body_grams > 0, "the body has to weigh something"
+
+pub Robot is Json
+
+pub fn Robot.limb(self, leg: Leg) -> Limb { @limbs[Int(leg)] }
+pub fn Robot.motor(self, leg: Leg, joint: Joint) -> Motor { @limbs[Int(leg)].motors[Int(joint)] }
+
+pub fn Motor.allows(self, angle: Angle) -> Bool { @low <= angle <= @high }
+
+// A small kit with ordinary servos, which a new file starts with.
+pub fn Robot.sample() -> Robot {
+  mounts: [(Offset, Offset, Angle); 6] = [
+    (60, 35, 60),
+    (0, 45, 90),
+    (-60, 35, 120),
+    (60, -35, -60),
+    (0, -45, -90),
+    (-60, -35, -120),
+  ]
+  Robot {
+    limbs: arrays.map(mounts, ((mount_x, mount_y, direction)) => Limb {
+      mount_x,
+      mount_y,
+      direction,
+      hip_length: 25,
+      thigh_length: 55,
+      shin_length: 80,
+      grams: 40,
+      motors: [servo(-45, 45), servo(-60, 75), servo(-60, 60)],
+    }),
+    body_grams: 400,
+    weight_x: 0,
+    weight_y: 0,
+    ground_tolerance: 2,
+    slip_tolerance: 5,
+  }
+}
+
+fn servo(low: Angle, high: Angle) -> Motor {
+  Motor { low, high, top_speed: 300, zero: 1500, quarter_turn: 1000 }
+}

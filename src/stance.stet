@@ -1,0 +1,99 @@
+// Where the legs are at one moment, which feet touch the ground, and whether the robot stands.
+import arrays
+import ./outline { Coordinate, Point }
+import ./robot { Leg, Limb, Robot }
+
+// One leg's hip, lift and knee, in degrees. Between two rows they needn't be whole.
+pub type LegDegrees = [F64; 3]
+
+// A leg seen from above. `height` is how far the foot is above the ground, in micrometers.
+pub data PlacedLeg { mount: Point, knee: Point, foot: Point, height: Int, is_grounded: Bool }
+
+pub type Stance { pub readonly legs: [PlacedLeg; 6], pub readonly weight: Point }
+
+// A point on a leg. `z` is its height above the hips.
+type Spot { point: Point, z: Coordinate }
+
+// The body is level, and rests on whatever is lowest: usually a foot, but maybe a knee or itself.
+pub fn Stance.new(robot: Robot, degrees: [LegDegrees; 6]) -> Stance {
+  spots: [(Spot, Spot); 6] = arrays.filled_by(i => knee_and_foot(robot.limbs[i], degrees[i]))
+  var ground = 0
+  for (knee, foot) in spots { ground = min(ground, min(knee.z, foot.z)) }
+
+  legs: [PlacedLeg; 6] = arrays.filled_by(i => {
+    (knee, foot) = spots[i]
+    height = foot.z - ground
+    PlacedLeg {
+      mount: Point { x: robot.limbs[i].mount_x * 1000, y: robot.limbs[i].mount_y * 1000 },
+      knee: knee.point,
+      foot: foot.point,
+      height,
+      is_grounded: height <= robot.ground_tolerance * 1000,
+    }
+  })
+
+  Stance { legs, weight: center_of_weight(robot, legs) }
+}
+
+// The hip turns counterclockwise seen from above, the lift raises the thigh, and the knee swings
+// the shin outward.
+fn knee_and_foot(limb: Limb, degrees: LegDegrees) -> (Spot, Spot) {
+  [hip, lift, knee] = degrees
+  heading = (F64(limb.direction) + hip).to_radians()
+  (thigh, shin) = (lift.to_radians(), (lift + knee).to_radians())
+  knee_out = F64(limb.hip_length) + F64(limb.thigh_length) * thigh.cos()
+  knee_up = F64(limb.thigh_length) * thigh.sin()
+  foot_out = knee_out + F64(limb.shin_length) * shin.sin()
+  foot_up = knee_up - F64(limb.shin_length) * shin.cos()
+  (spot(limb, heading, knee_out, knee_up), spot(limb, heading, foot_out, foot_up))
+}
+
+fn spot(limb: Limb, heading: F64, out: F64, up: F64) -> Spot {
+  x = micrometers(F64(limb.mount_x) + out * heading.cos())
+  y = micrometers(F64(limb.mount_y) + out * heading.sin())
+  Spot { point: Point { x, y }, z: micrometers(up) }
+}
+
+fn micrometers(millimeters: F64) -> Coordinate {
+  (millimeters * 1000.0).round().to_int(-1_000_000_000, 1_000_000_000)
+    else panic("no leg reaches a kilometer")
+}
+
+fn center_of_weight(robot: Robot, legs: [PlacedLeg; 6]) -> Point {
+  var grams: Int = robot.body_grams
+  var x = grams * robot.weight_x * 1000, y = grams * robot.weight_y * 1000
+  for i, limb in robot.limbs {
+    grams += limb.grams
+    x += limb.grams * legs[i].knee.x
+    y += limb.grams * legs[i].knee.y
+  }
+
+  Point { x: x / grams, y: y / grams }
+}
+
+pub fn Stance.leg(self, leg: Leg) -> PlacedLeg { @legs[Int(leg)] }
+
+pub fn Stance.grounded_feet(self) -> List<Point> {
+  @legs.filter(leg => leg.is_grounded).map(leg => leg.foot)
+}
+
+pub fn Stance.is_balanced(self) -> Bool {
+  claim result
+    == outline.is_inside(@weight, @legs.filter(leg => leg.is_grounded).map(leg => leg.foot))
+
+  // It never counts on a foot that's in the air, or on feet that are all to one side.
+  claim if result {
+    (any leg in @legs { leg.is_grounded and leg.foot.x > @weight.x })
+      and (any leg in @legs { leg.is_grounded and leg.foot.x < @weight.x })
+      and (any leg in @legs { leg.is_grounded and leg.foot.y > @weight.y })
+      and (any leg in @legs { leg.is_grounded and leg.foot.y < @weight.y })
+  }
+
+  proof outline.inside_has_feet_all_round(@weight, @grounded_feet())
+  outline.surrounds(@grounded_feet(), @weight)
+}
+
+// Millimeters from the weight to the outline, on either side. It's none if no foot is grounded.
+pub fn Stance.margin(self) -> F64? {
+  outline.distance_to_outline(@grounded_feet(), @weight).map(length => length / 1000.0)
+}
