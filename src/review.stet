@@ -1,0 +1,132 @@
+// What's wrong with each row, and with the move from it to the next.
+import arrays
+import ./outline
+import ./plan { Plan, Row }
+import ./robot { Joint, Leg }
+import ./stance { Stance }
+
+// How far a move has got, from 0 at its own row to 100 at the next.
+pub type Percent = Int where 0 <= it <= 100
+
+// A flag for each joint of each leg.
+pub type JointFlags = [[Bool; 3]; 6]
+
+pub data Review {
+  stance: Stance,
+  is_balanced: Bool,
+  // The first moment between this row and the next at which the robot isn't balanced.
+  tips_at: Percent?,
+  too_fast: JointFlags,
+  outside_limits: JointFlags,
+}
+
+// Returns a review of each row.
+pub fn review(plan: Plan) -> List<Review> {
+  claim result.size == plan.rows.size
+  claim every row in result {
+    row.is_balanced == outline.is_inside(
+      row.stance.weight,
+      row.stance.legs.filter(leg => leg.is_grounded).map(leg => leg.foot),
+    )
+  }
+
+  claim every at in 0..plan.rows.size - 1 {
+    flags_speed(result[at].too_fast, plan, plan.rows[at], plan.rows[at + 1])
+  }
+
+  // The walk repeats, so the last row has to get back to the first in time.
+  claim flags_speed(
+    result[result.size - 1].too_fast,
+    plan,
+    plan.rows[plan.rows.size - 1],
+    plan.rows[0],
+  )
+
+  // A row that isn't said to tip is balanced at each hundredth of the way to the next.
+  claim every at in 0..plan.rows.size {
+    result[at].tips()
+      == any percent in 0..100 { not stance_during(plan, at, percent).is_balanced() }
+  }
+
+  List.filled_by(plan.rows.size, at => review_row(plan, at))
+}
+
+// A joint is flagged just when, at its top speed, it would still be short when the time is up.
+spec fn flags_speed(flags: JointFlags, plan: Plan, from: Row, to: Row) -> Bool {
+  every leg in 0..6, joint in 0..3 {
+    reach = plan.robot.limbs[leg].motors[joint].top_speed * from.ms
+    start = from.angles[leg][joint] * 1000
+    flags[leg][joint] == not (start - reach <= to.angles[leg][joint] * 1000 <= start + reach)
+  }
+}
+
+fn review_row(plan: Plan, at: Size) -> Review {
+  require at < plan.rows.size
+  claim result.tips()
+    == any percent in 0..100 { not stance_during(plan, at, percent).is_balanced() }
+  claim flags_speed(
+    result.too_fast,
+    plan,
+    plan.rows[at],
+    plan.rows[if at + 1 == plan.rows.size { 0 } else { at + 1 }],
+  )
+
+  stance = stance_during(plan, at, 0)
+  (row, next) = (plan.rows[at], plan.row_after(at))
+  Review {
+    stance,
+    is_balanced: stance.is_balanced(),
+    tips_at: first_tip(plan, at),
+    too_fast: flag_joints((leg, joint) => {
+      degrees = (next.angles[leg][joint] - row.angles[leg][joint]).abs()
+      degrees * 1000 > plan.robot.limbs[leg].motors[joint].top_speed * row.ms
+    }),
+    outside_limits: flag_joints((leg, joint) => {
+      not plan.robot.limbs[leg].motors[joint].allows(row.angles[leg][joint])
+    }),
+  }
+}
+
+inline fn flag_joints(is_flagged: fn(Size, Size) -> Bool) -> JointFlags {
+  arrays.filled_by(leg => [is_flagged(leg, 0), is_flagged(leg, 1), is_flagged(leg, 2)])
+}
+
+fn first_tip(plan: Plan, at: Size) -> Percent? {
+  claim if result is some(percent) {
+    1 <= percent < 100 and not stance_during(plan, at, percent).is_balanced()
+  }
+
+  claim if result is none {
+    every percent in 1..100 { stance_during(plan, at, percent).is_balanced() }
+  }
+
+  for percent in 1..100 {
+    if not stance_during(plan, at, percent).is_balanced() { return percent }
+  }
+
+  none
+}
+
+// Every joint turns at a steady speed from one row to the next.
+pub fn stance_during(plan: Plan, at: Size, percent: Percent) -> Stance {
+  (from, to) = (plan.rows[at].angles, plan.row_after(at).angles)
+  Stance.new(plan.robot, arrays.filled_by(leg => arrays.filled_by(joint => {
+    F64(from[leg][joint] * (100 - percent) + to[leg][joint] * percent) / 100.0
+  })))
+}
+
+pub fn Review.tips(self) -> Bool { not @is_balanced or @tips_at is not none }
+pub fn Review.is_too_fast(self) -> Bool { @too_fast.any(leg => leg.has(true)) }
+pub fn Review.breaks_limits(self) -> Bool { @outside_limits.any(leg => leg.has(true)) }
+pub fn Review.has_trouble(self) -> Bool { @tips() or @is_too_fast() or @breaks_limits() }
+
+pub fn flagged_joints(flags: JointFlags) -> List<(Leg, Joint)> {
+  var found = List<(Leg, Joint)>()
+  for leg in Leg.all {
+    for joint in Joint.all {
+      if flags[Int(leg)][Int(joint)] { found.push((leg, joint)) }
+    }
+  }
+
+  found
+}
