@@ -1,5 +1,6 @@
 // What's wrong with each row, and with the move from it to the next.
 import arrays
+import ./drag
 import ./outline
 import ./plan { Plan, Row }
 import ./robot { Joint, Leg }
@@ -16,6 +17,7 @@ pub data Review {
   is_balanced: Bool,
   // The first moment between this row and the next at which the robot isn't balanced.
   tips_at: Percent?,
+  dragging: List<Leg>,
   too_fast: JointFlags,
   outside_limits: JointFlags,
 }
@@ -48,7 +50,8 @@ pub fn review(plan: Plan) -> List<Review> {
       == any percent in 0..100 { not stance_during(plan, at, percent).is_balanced() }
   }
 
-  List.filled_by(plan.rows.size, at => review_row(plan, at))
+  dragging = dragging_feet(plan)
+  List.filled_by(plan.rows.size, at => review_row(plan, at, dragging[at]))
 }
 
 // A joint is flagged just when, at its top speed, it would still be short when the time is up.
@@ -60,7 +63,7 @@ spec fn flags_speed(flags: JointFlags, plan: Plan, from: Row, to: Row) -> Bool {
   }
 }
 
-fn review_row(plan: Plan, at: Size) -> Review {
+fn review_row(plan: Plan, at: Size, dragging: [Leg]) -> Review {
   require at < plan.rows.size
   claim result.tips()
     == any percent in 0..100 { not stance_during(plan, at, percent).is_balanced() }
@@ -77,6 +80,7 @@ fn review_row(plan: Plan, at: Size) -> Review {
     stance,
     is_balanced: stance.is_balanced(),
     tips_at: first_tip(plan, at),
+    dragging,
     too_fast: flag_joints((leg, joint) => {
       degrees = (next.angles[leg][joint] - row.angles[leg][joint]).abs()
       degrees * 1000 > plan.robot.limbs[leg].motors[joint].top_speed * row.ms
@@ -107,6 +111,23 @@ fn first_tip(plan: Plan, at: Size) -> Percent? {
   none
 }
 
+// Returns the feet that drag in the move from each row.
+fn dragging_feet(plan: Plan) -> List<List<Leg>> {
+  var tracker = drag.Tracker.new(plan.robot.slip_tolerance), found = List<List<Leg>>()
+
+  // A foot that's down in the first row may have landed near the last. So the first lap only
+  // brings the tracker up to date, and the second one counts.
+  for _ in 0..2 {
+    found.clear()
+    for at in 0..plan.rows.size {
+      for percent in 1..=100 { tracker.follow(stance_during(plan, at, percent)) }
+      found.push(tracker.take_dragging())
+    }
+  }
+
+  found
+}
+
 // Every joint turns at a steady speed from one row to the next.
 pub fn stance_during(plan: Plan, at: Size, percent: Percent) -> Stance {
   (from, to) = (plan.rows[at].angles, plan.row_after(at).angles)
@@ -116,9 +137,13 @@ pub fn stance_during(plan: Plan, at: Size, percent: Percent) -> Stance {
 }
 
 pub fn Review.tips(self) -> Bool { not @is_balanced or @tips_at is not none }
+pub fn Review.drags(self) -> Bool { not @dragging.is_empty() }
 pub fn Review.is_too_fast(self) -> Bool { @too_fast.any(leg => leg.has(true)) }
 pub fn Review.breaks_limits(self) -> Bool { @outside_limits.any(leg => leg.has(true)) }
-pub fn Review.has_trouble(self) -> Bool { @tips() or @is_too_fast() or @breaks_limits() }
+
+pub fn Review.has_trouble(self) -> Bool {
+  @tips() or @drags() or @is_too_fast() or @breaks_limits()
+}
 
 pub fn flagged_joints(flags: JointFlags) -> List<(Leg, Joint)> {
   var found = List<(Leg, Joint)>()

@@ -60,3 +60,54 @@ test "an angle past a limit is flagged, and one on it isn't" {
   expect flagged_joints(review_of([row])[0].outside_limits)
     == [(:left_rear, :lift), (:right_front, :hip)]
 }
+
+fn with_hip(leg: Leg, hip: Angle) -> Row { with_leg(standing(), leg, [hip, 0, 0]) }
+
+test "a foot that swings without lifting drags, and the others aren't blamed" {
+  leg = each(Leg.all)
+  reviews = review_of([standing(), with_hip(leg, 20)])
+  expect reviews.all(row => row.dragging == [leg] and row.has_trouble())
+}
+
+test "a foot that swings in the air doesn't drag" {
+  up = with_leg(standing(), :left_front, [0, 21, -18])
+  across = with_leg(standing(), :left_front, [30, 21, -18])
+  expect not review_of([standing(), up, across, up]).any(row => row.drags())
+}
+
+test "the body can sway over six planted feet" {
+  forward = Row {
+    ms: 500,
+    angles: [[-11, -1, 9], [-14, 0, 2], [-14, 0, -6], [11, -1, 9], [14, 0, 2], [14, 0, -6]],
+  }
+
+  expect not review_of([standing(), forward]).any(row => row.drags())
+}
+
+test "two tripods that fight each other are both blamed" {
+  var plan = Plan.sample()
+  plan.remove_row(1)
+  expect review(plan)[0].dragging == Leg.all
+}
+
+test "a slide is caught even if each row moves the foot by less than the tolerance" {
+  // A degree moves the foot by 1.4 mm, and the tolerance is 5.
+  hips: [Angle] = [0, 1, 2, 3, 4, 5, 6, 7, 8, 7, 6, 5, 4, 3, 2, 1]
+  reviews = review_of(hips.map(hip => with_hip(:left_middle, hip)))
+  expect reviews[7].dragging == [:left_middle] and reviews[15].dragging == [:left_middle]
+  expect not review_of([standing(), with_hip(:left_middle, 3)]).any(row => row.drags())
+}
+
+type Small = Int where -12 <= it <= 12
+
+test "it doesn't matter which row of the cycle is written first" (legs: List<(Leg, Small, Small)>) {
+  rows = [standing()]
+    + legs.first_items(5).map(((leg, hip, lift)) => with_leg(standing(), leg, [hip, lift, 0]))
+  (before, after) = (review_of(rows), review_of(copy rows[1..] + [rows[0]]))
+  for at, row in after {
+    was = before[(at + 1) % rows.size]
+    expect row.dragging == was.dragging
+      and row.tips_at == was.tips_at
+      and row.too_fast == was.too_fast
+  }
+}

@@ -1,0 +1,54 @@
+// Finds the feet that drag. The body may glide and turn over its grounded feet as it likes, but
+// feet that grip stay the same distance apart. So a foot drags when that spacing changes.
+import ./outline
+import ./robot { Leg }
+import ./stance { Stance }
+
+// The narrowest and widest that two feet have been apart since they last landed or slid.
+type Grip { narrowest: F64, widest: F64 }
+
+// Follows each pair of feet through a walk. `tolerance` is in micrometers.
+pub type Tracker { tolerance: F64, grips: [[Grip?; 6]; 6], slid: List<(Leg, Leg)> }
+
+pub fn Tracker.new(tolerance_mm: Int) -> Tracker {
+  Tracker { tolerance: F64(tolerance_mm) * 1000.0, grips: [[none; 6]; 6], slid: [] }
+}
+
+// Call this with each moment of the walk in turn.
+pub fn Tracker.follow(edit self, stance: Stance) {
+  for i, first in Leg.all {
+    for second in Leg.all[i + 1..] { @follow_pair(stance, first, second) }
+  }
+}
+
+fn Tracker.follow_pair(edit self, stance: Stance, first: Leg, second: Leg) {
+  (a, b) = (stance.leg(first), stance.leg(second))
+  edit slot = @grips[Int(first)][Int(second)]
+  if not (a.is_grounded and b.is_grounded) {
+    slot = none
+    return
+  }
+
+  spacing = outline.distance(a.foot, b.foot)
+  grip = slot else Grip { narrowest: spacing, widest: spacing }
+  if spacing > grip.narrowest + @tolerance or spacing < grip.widest - @tolerance {
+    @slid.push_unique((first, second))
+  }
+
+  // A slide takes the far end of the range along with it.
+  slot = Grip {
+    narrowest: grip.narrowest.clamp(spacing - @tolerance, spacing),
+    widest: grip.widest.clamp(spacing, spacing + @tolerance),
+  }
+}
+
+// Returns the feet that have dragged since the last call. Those are the fewest feet that explain
+// every pair that slid. Where several choices are as few, any of their feet may be the one.
+pub fn Tracker.take_dragging(edit self) -> List<Leg> {
+  slid = replace(edit @slid, [])
+  explanations = List
+    .filled_by(1 << 6, bits => Leg.all.filter(leg => (bits >> Int(leg)) % 2 == 1))
+    .filter(feet => slid.all(((first, second)) => feet.has(first) or feet.has(second)))
+  fewest = explanations.map(feet => feet.size).min() else panic("all six feet explain anything")
+  Leg.all.filter(leg => explanations.any(feet => feet.size == fewest and feet.has(leg)))
+}
