@@ -1,0 +1,65 @@
+fn servo() -> Motor {
+  Motor { low: -50, high: 50, top_speed: 300, zero: 1500, quarter_turn: 1000 }
+}
+
+test "a position is the nearest step" {
+  expect position(servo(), 0) == 1500 and position(servo(), 45) == 2000
+  expect position(servo(), 5) == 1556 and position(servo(), -5) == 1444
+  expect position(Motor { ..servo(), quarter_turn: -1000 }, 5) == 1444
+}
+
+test "at a limit it rounds inward" {
+  // The limits are at 944.4 and 2055.6.
+  expect position(servo(), 50) == 2055 and position(servo(), -50) == 945
+  expect position(Motor { ..servo(), quarter_turn: -1000 }, 50) == 945
+}
+
+test "there's no position outside the limits, or if no step is between them" {
+  expect position(servo(), each(51, -51)) is none
+  expect position(Motor { ..servo(), low: 1, high: 2, quarter_turn: 10 }, 1) is none
+}
+
+test "the file has a heading and a line for each row" {
+  var plan = Plan.sample()
+  plan.rows[1].ms = 75
+  plan.robot.limbs[5].motors[2].zero = 512
+  lines = to_csv(plan).lines().map(line => Text(line))
+  expect lines.size == 5
+  expect lines[0].starts_with("ms,LF_hip,LF_lift,LF_knee,LM_hip,")
+    and lines[0].ends_with(",RR_knee")
+  expect lines[2]
+    == "75,1500,1500,1500,1500,1733,1300,1500,1500,1500,1500,1733,1300,1500,1500,1500,1500,1733,312"
+}
+
+test "an angle outside its limits stops the export, which says where" {
+  var plan = Plan.sample()
+  plan.rows[2].angles[4][1] = 76
+  expect to_csv(plan) fails Refusal { row: 2, leg: :right_middle, joint: :lift }
+}
+
+test "each number in the file turns its joint to an angle within its limits" (
+  motors: [Motor; 3],
+  leg: Leg,
+) {
+  var plan = Plan.sample()
+  plan.robot.limbs[Int(leg)].motors = motors
+  for at, edit row in plan.rows {
+    for joint, motor in motors {
+      row.angles[Int(leg)][joint] = motor.low + (motor.high - motor.low) * at / 3
+    }
+  }
+
+  text = to_csv(plan) catch refusal {
+    motor = motors[Int(refusal.joint)]
+    expect (motor.high - motor.low) * motor.quarter_turn.abs() < 90
+    return
+  }
+
+  for line in text.lines()[1..] {
+    for joint, motor in motors {
+      steps = line.split(',').get(1 + 3 * Int(leg) + joint)?.to_int() else panic("it isn't whole")
+      degrees = F64((steps - motor.zero) * 90) / F64(motor.quarter_turn)
+      expect F64(motor.low) <= degrees <= F64(motor.high)
+    }
+  }
+}
