@@ -1,0 +1,9 @@
+// A plan together with its review, which takes too long to work out for every frame.
+import ./plan { Plan }
+import ./review { Review }
+
+pub type Sheet { pub readonly plan: Plan, pub readonly reviews: List<Review> }
+  // The flags are never left over from an earlier version of the plan.
+  claim identical(@reviews, review.review(@plan))
+
+pub fn Sheet.new(take plan: Plan) -> Sheet { Sheet { reviews: review.review(plan), plan } }

@@ -1,0 +1,18 @@
+// The looks that the screens share.
+import extra/tui { Style }
+
+pub const plain = Style {}
+pub const muted = Style { dim: true }
+pub const heading = Style { bold: true }
+pub const good = Style { color: :green }
+pub const caution = Style { color: :yellow, bold: true }
+pub const bad = Style { color: :red, bold: true }
+
+pub fn foot_mark(is_grounded: Bool) -> Str {
+  if is_grounded { "●" } else { "○" }
+}
+
+// The first line to show of `count`, when there's room for some, so that `selected` is in view.
+pub fn first_in_view(selected: Int, count: Int, room: Int) -> Int {
+  max(min(selected - room / 2, count - room), 0)
+}
