@@ -2,6 +2,7 @@
 import ./plan { Plan }
 import ./robot { Joint, Leg }
 import ./sheet { Sheet }
+import ./stance { Stance }
 
 // A column of the table that can be edited.
 pub type Column = time | angle(Leg, Joint)
@@ -17,6 +18,9 @@ pub type App { pub readonly sheet: Frozen<Sheet>, pub readonly cursor: Cursor = 
 const page_rows = 8
 
 pub fn App.new(take plan: Plan) -> App { App { sheet: Frozen.of(Sheet.new(plan)) } }
+
+// What the overhead view shows.
+pub fn App.stance(self) -> Stance { @sheet.reviews[@cursor.row].stance }
 
 pub fn App.run(edit self, command: Command) {
   match command {

@@ -4,6 +4,7 @@ import extra/tui { Style }
 pub const plain = Style {}
 pub const muted = Style { dim: true }
 pub const heading = Style { bold: true }
+pub const in_the_air = Style { color: :cyan }
 pub const good = Style { color: :green }
 pub const caution = Style { color: :yellow, bold: true }
 pub const bad = Style { color: :red, bold: true }

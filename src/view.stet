@@ -2,13 +2,15 @@
 import extra/term_ui as ui
 import extra/tui { Key }
 import ./app { App, Command }
+import ./findings
+import ./overhead
 import ./styles
 import ./walk_table
 
 // This runs again after every key or timer, so it changes the state only inside a handler.
 pub fn show(edit app: App) {
   title_line(app)
-  ui.canvas((edit frame) => walk_table.draw(edit frame, app))
+  walk_screen(app)
   ui.label("q quit", style: styles.muted)
 
   ui.on_event(event => {
@@ -42,6 +44,42 @@ fn title_line(app: App) {
       ui.label("no trouble", style: styles.good)
     } else {
       ui.label("trouble in {troubled.with_noun("row", "rows")}", style: styles.bad)
+    }
+  })
+}
+
+fn walk_screen(app: App) {
+  ui.with_size((columns, rows) => {
+    ui.canvas((edit frame) => walk_table.draw(edit frame, app))
+    height = min(rows * 6 / 11, 20)
+    ui.row(height: :fixed(height), () => {
+      overhead_panel(app, min(2 * height + 10, columns * 2 / 5))
+      findings_panel(app)
+    })
+  })
+}
+
+fn overhead_panel(app: App, width: Size) {
+  ui.panel("From above, facing up", width: :fixed(width), height: :fill, () => {
+    others = app.sheet.reviews.map(row => row.stance)
+    ui.canvas((edit frame) => overhead.draw(edit frame, app.stance(), others))
+  })
+}
+
+fn findings_panel(app: App) {
+  (at, stance) = (app.cursor.row, app.stance())
+  ui.panel("Row {at + 1}", width: :fill, height: :fill, padding: (1, 0), () => {
+    ui.text(
+      findings.balance(stance),
+      style: if stance.is_balanced() { styles.good } else { styles.bad },
+    )
+    ui.text(findings.raised_feet(stance))
+    ui.label("")
+    troubles = findings.troubles(app.sheet.plan, at, app.sheet.reviews[at])
+    if troubles.is_empty() {
+      ui.text("No trouble from here to row {findings.next_number(app.sheet.plan, at)}.")
+    } else {
+      ui.text(troubles.join("\n"), style: styles.caution)
     }
   })
 }

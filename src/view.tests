@@ -25,7 +25,7 @@ fn selected_after(keys: Str) -> Text {
 test "the table shows each row's angles, grounded feet and balance" {
   screen = screen_after("")
   expect screen.contains("4 rows in 800 ms  no trouble")
-  expect screen.contains("  1 200│ -11   -1    9│  14    0    2│ -14    0   -6│●●● ●●● ok 97")
+  expect screen.contains("  1 200│ -11   -1    9│  14    0    2│ -14    0   -6│●●● ●●● ok 98")
   expect screen.contains("  2 200│   0    0    0│   0   21  -18│   0    0    0│●○● ○●○ ok 50")
 }
 
@@ -53,4 +53,23 @@ test "a row that tips isn't marked ok, and its trouble is named" {
   screen = screen_after("", plan)
   expect screen.contains("●○● ○○○ TIPS    tip") and screen.contains("fast")
   expect screen.contains("trouble in 2 rows")
+}
+
+test "the panel says how far inside the weight is, and which feet are up" {
+  screen = screen_after(down)
+  expect screen.contains("Balanced: the weight is 50.0 mm inside.")
+  expect screen.contains("In the air: LM 20, RF 20, RR 20 mm.")
+  expect screen.contains("No trouble from here to row 3.")
+}
+
+test "the panel explains each kind of trouble" {
+  var plan = Plan.sample()
+  plan.rows[3].ms = 70
+  plan.rows[3].angles[1][0] = 46
+  plan.robot.weight_x = 90
+  screen = screen_after(up, plan, (100, 40))
+  expect screen.contains("mm outside.") and screen.contains("Tips in this row.")
+  expect screen.contains("Drags LM going to row 1.")
+  expect screen.contains("LM hip is outside -45° to 45°.")
+  expect screen.contains("LF lift needs 74 ms to reach row 1.")
 }

@@ -86,7 +86,7 @@ fn draw_cell(edit frame: Frame, app: App, at: Size, column: Column, text: Str, s
 fn angle_style(found: Review, leg: Leg, joint: Joint) -> Style {
   if found.outside_limits[Int(leg)][Int(joint)] { return Style { ..styles.bad, underline: true } }
   if found.too_fast[Int(leg)][Int(joint)] { return styles.caution }
-  if found.stance.leg(leg).is_grounded { styles.plain } else { Style { color: :cyan } }
+  if found.stance.leg(leg).is_grounded { styles.plain } else { styles.in_the_air }
 }
 
 fn draw_verdict(edit frame: Frame, found: Review) {
@@ -98,7 +98,7 @@ fn draw_verdict(edit frame: Frame, found: Review) {
 
   if found.is_balanced {
     margin = found.stance.margin() else panic("a balanced robot has feet on the ground")
-    frame.append(" ok {margin.floor()}".pad_end(9), styles.good)
+    frame.append(" ok {margin.round()}".pad_end(9), styles.good)
   } else {
     frame.append(" TIPS".pad_end(9), styles.bad)
   }

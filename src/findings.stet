@@ -1,0 +1,52 @@
+// Says in words what the review found.
+import ./plan { Plan }
+import ./review { Review }
+import ./robot { Leg }
+import ./stance { Stance }
+
+pub fn balance(stance: Stance) -> Text {
+  millimeters = (stance.margin() else return "Tips: no foot is on the ground.").to_fixed(1)
+  if stance.is_balanced() { return "Balanced: the weight is {millimeters} mm inside." }
+  if millimeters == "0.0" { return "Tips: the weight is right on the outline." }
+  "Tips: the weight is {millimeters} mm outside."
+}
+
+// How far the feet that don't touch the ground are from it.
+pub fn raised_feet(stance: Stance) -> Text {
+  raised = Leg.all.filter(leg => not stance.leg(leg).is_grounded)
+  if raised.is_empty() { return "All six feet are on the ground." }
+  heights = raised.map(leg => "{leg.label} {(stance.leg(leg).height + 500) / 1000}")
+  "In the air: {heights.join(", ")} mm."
+}
+
+// A sentence for each thing that's wrong with this row, or with the move from it.
+pub fn troubles(plan: Plan, at: Size, found: Review) -> List<Text> {
+  (row, next) = (plan.rows[at], plan.row_after(at))
+  destination = "row {next_number(plan, at)}"
+  var said = List<Text>()
+  if not found.is_balanced {
+    said.push("Tips in this row.")
+  } else if found.tips_at is some(percent) {
+    said.push("Tips {percent}% of the way to {destination}.")
+  }
+
+  if found.drags() {
+    said.push("Drags {found.dragging.map(leg => leg.label).join(", ")} going to {destination}.")
+  }
+
+  for (leg, joint) in review.flagged_joints(found.outside_limits) {
+    motor = plan.robot.motor(leg, joint)
+    said.push("{leg.label} {joint.name} is outside {motor.low}° to {motor.high}°.")
+  }
+
+  for (leg, joint) in review.flagged_joints(found.too_fast) {
+    degrees = (next.angle(leg, joint) - row.angle(leg, joint)).abs()
+    needed = (degrees * 1000).ceil_div(plan.robot.motor(leg, joint).top_speed)
+    said.push("{leg.label} {joint.name} needs {needed} ms to reach {destination}.")
+  }
+
+  said
+}
+
+// The number that the table shows for the row after this one.
+pub fn next_number(plan: Plan, at: Size) -> Int { (at + 1) % plan.rows.size + 1 }
