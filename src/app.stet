@@ -1,5 +1,6 @@
 // The state of the interface, and what the user can do to it. It knows nothing about the terminal.
 import ./plan { Plan }
+import ./review { Percent }
 import ./robot { Joint, Leg }
 import ./sheet { Sheet }
 import ./stance { Stance }
@@ -7,28 +8,73 @@ import ./stance { Stance }
 // A column of the table that can be edited.
 pub type Column = time | angle(Leg, Joint)
 
-pub data Cursor { row: Size = 0, column: Column = :angle(:left_front, :hip) }
+// `percent` is how far the overhead view has got from this row toward the next.
+pub data Cursor { row: Size = 0, percent: Percent = 0, column: Column = :angle(:left_front, :hip) }
 
 pub type Direction = up | down | left | right | page_up | page_down | first | last
 
-pub type Command = | move(Direction)
+pub type Command = move(Direction) | step_forward | step_back | play | next_trouble
 
-pub type App { pub readonly sheet: Frozen<Sheet>, pub readonly cursor: Cursor = Cursor {} }
+pub type App {
+  pub readonly sheet: Frozen<Sheet>,
+  pub readonly cursor: Cursor = Cursor {},
+  pub readonly is_playing: Bool = false,
+  // What the last command has to say.
+  pub readonly notice: Notice? = none,
+}
+
+pub data Notice { text: Text, is_warning: Bool = false }
 
 const page_rows = 8
+const step_percent = 5
 
 pub fn App.new(take plan: Plan) -> App { App { sheet: Frozen.of(Sheet.new(plan)) } }
 
 // What the overhead view shows.
-pub fn App.stance(self) -> Stance { @sheet.reviews[@cursor.row].stance }
+pub fn App.stance(self) -> Stance {
+  review.stance_during(@sheet.plan, @cursor.row, @cursor.percent)
+}
 
+// Any command stops the playback.
 pub fn App.run(edit self, command: Command) {
+  was_playing = replace(edit @is_playing, false)
+  @notice = none
   match command {
     :move(direction) => @move(direction)
+    :step_forward => @step_forward()
+    :step_back => @step(-step_percent)
+    :play => @is_playing = not was_playing
+    :next_trouble => @go_to_next_trouble()
   }
 }
 
+pub fn App.step_forward(edit self) { @step(step_percent) }
+
+fn App.step(edit self, percent: Int) {
+  place = (@cursor.row * 100 + @cursor.percent + percent).floor_mod(@sheet.plan.rows.size * 100)
+  @cursor = Cursor { ..@cursor, row: place / 100, percent: place % 100 }
+}
+
+// If the trouble is that it tips between two rows, this goes to the moment when it does.
+fn App.go_to_next_trouble(edit self) {
+  var places = List<(Size, Percent)>()
+  for row, found in @sheet.reviews {
+    if found.has_trouble() {
+      places.push((row, if found.is_balanced { found.tips_at else 0 } else { 0 }))
+    }
+  }
+
+  later = places.first_where(place => place > (@cursor.row, @cursor.percent))
+  (row, percent) = later else places.first() else {
+    @notice = Notice { text: "No row has any trouble." }
+    return
+  }
+
+  @cursor = Cursor { ..@cursor, row, percent }
+}
+
 fn App.move(edit self, direction: Direction) {
+  @cursor.percent = 0
   @cursor.row = moved_row(@cursor.row, @sheet.plan.rows.size, direction)
   all = columns()
   at = all.find(@cursor.column) else panic("every column is listed")

@@ -28,4 +28,7 @@ test "a weight beyond the feet is still in the picture" {
   expect place(lines, "+").1 < place(lines, "LF").1
 }
 
-test "it can be drawn at any small size" { _ = picture(Plan.sample(), 0, (each(0..9), each(0..4))) }
+test "the weight is drawn at any size that has a cell for it" {
+  size = (each(0..9), each(0..4))
+  expect picture(Plan.sample(), 0, size).join("").contains("+") == (size.0 > 0 and size.1 > 0)
+}

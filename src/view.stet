@@ -7,11 +7,14 @@ import ./overhead
 import ./styles
 import ./walk_table
 
+const playback_tick = 40ms
+
 // This runs again after every key or timer, so it changes the state only inside a handler.
 pub fn show(edit app: App) {
   title_line(app)
   walk_screen(app)
-  ui.label("q quit", style: styles.muted)
+  status_line(app)
+  if app.is_playing and ui.every("playback", playback_tick) { app.step_forward() }
 
   ui.on_event(event => {
     :key(key, :plain) = event else return false
@@ -31,6 +34,10 @@ table command_for(key: Key) -> Command? {
   :page_down => :move(:page_down)
   :home      => :move(:first)
   :end       => :move(:last)
+  :char('.') => :step_forward
+  :char(',') => :step_back
+  :char(' ') => :play
+  :char('t') => :next_trouble
   else       => none
 }
 
@@ -68,7 +75,14 @@ fn overhead_panel(app: App, width: Size) {
 
 fn findings_panel(app: App) {
   (at, stance) = (app.cursor.row, app.stance())
-  ui.panel("Row {at + 1}", width: :fill, height: :fill, padding: (1, 0), () => {
+  (percent, next) = (app.cursor.percent, findings.next_number(app.sheet.plan, at))
+  title = if percent == 0 {
+    "Row {at + 1}"
+  } else {
+    "{percent}% of the way from row {at + 1} to {next}"
+  }
+
+  ui.panel(title, width: :fill, height: :fill, padding: (1, 0), () => {
     ui.text(
       findings.balance(stance),
       style: if stance.is_balanced() { styles.good } else { styles.bad },
@@ -77,9 +91,17 @@ fn findings_panel(app: App) {
     ui.label("")
     troubles = findings.troubles(app.sheet.plan, at, app.sheet.reviews[at])
     if troubles.is_empty() {
-      ui.text("No trouble from here to row {findings.next_number(app.sheet.plan, at)}.")
+      ui.text("No trouble from here to row {next}.")
     } else {
       ui.text(troubles.join("\n"), style: styles.caution)
     }
   })
+}
+
+fn status_line(app: App) {
+  if app.notice is some(notice) {
+    ui.text(notice.text, style: if notice.is_warning { styles.bad } else { styles.good })
+  } else {
+    ui.label("t next trouble  space play  q quit", style: styles.muted)
+  }
 }

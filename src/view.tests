@@ -73,3 +73,43 @@ test "the panel explains each kind of trouble" {
   expect screen.contains("LM hip is outside -45° to 45°.")
   expect screen.contains("LF lift needs 74 ms to reach row 1.")
 }
+
+// Both rows are balanced, but the left middle foot leaves before the other two have landed.
+fn tips_halfway() -> Plan {
+  var plan = Plan.sample()
+  plan.remove_row(2)
+  plan.remove_row(0)
+  plan.rows[0].angles = [[0, 20, 0], [0, 0, 0], [0, 20, 0], [0, 0, 0], [0, 0, 0], [0, 0, 0]]
+  plan.rows[1].angles = [[0, 0, 0], [0, 20, 0], [0, 0, 0], [0, 0, 0], [0, 0, 0], [0, 0, 0]]
+  plan
+}
+
+test "t goes to the moment when it tips, and then round to the others" {
+  expect screen_after("", tips_halfway()).contains("Tips 11% of the way to row 2.")
+  screen = screen_after("t", tips_halfway())
+  expect screen.contains("11% of the way from row 1 to 2") and screen.contains("mm outside.")
+  expect screen_after("tt", tips_halfway()).contains("11% of the way from row 2 to 1")
+  expect screen_after("ttt", tips_halfway()) == screen
+  expect screen_after("t").contains("No row has any trouble.")
+}
+
+test "the view steps between rows, in both directions" {
+  expect screen_after("...,").contains("10% of the way from row 1 to 2")
+  expect screen_after(",").contains("95% of the way from row 4 to 1")
+  expect screen_after(".".repeat(20)).contains("Row 2")
+}
+
+fn press(edit session: ui.Session, edit app: App, keys: Str, ticks: Int) {
+  session.send_keys(keys)
+  for tick in 0..=ticks {
+    if tick > 0 { session.advance(playback_tick) }
+    _ = session.render((edit provider) => with ui.View = edit provider { show(edit app) })
+  }
+}
+
+test "space plays the walk until another key is pressed" {
+  var app = App.new(Plan.sample()), session = ui.Session.new((80, 24))
+  press(edit session, edit app, " ", 23)
+  press(edit session, edit app, each(" ", "t"), 10)
+  expect app.cursor.row == 1 and app.cursor.percent == 15
+}
