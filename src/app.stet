@@ -1,5 +1,8 @@
 // The state of the interface, and what the user can do to it. It knows nothing about the terminal.
-import ./plan { Plan }
+part editing
+
+import ./entry { Refused }
+import ./plan { Plan, max_ms }
 import ./review { Percent }
 import ./robot { Joint, Leg }
 import ./sheet { Sheet }
@@ -13,14 +16,35 @@ pub data Cursor { row: Size = 0, percent: Percent = 0, column: Column = :angle(:
 
 pub type Direction = up | down | left | right | page_up | page_down | first | last
 
-pub type Command = move(Direction) | step_forward | step_back | play | next_trouble
+pub type Command =
+  | type_char(Char)
+  | erase
+  | cancel
+  | enter
+  | move(Direction)
+  | step_forward
+  | step_back
+  | play
+  | next_trouble
+  | nudge(i8)
+  | repeat_row
+  | split_row
+  | remove_row
+  | undo
+  | redo
+  | quit
 
 pub type App {
   pub readonly sheet: Frozen<Sheet>,
   pub readonly cursor: Cursor = Cursor {},
+  // A number that's being typed into the selected cell.
+  pub readonly typed: Text = "",
   pub readonly is_playing: Bool = false,
+  pub readonly is_done: Bool = false,
   // What the last command has to say.
   pub readonly notice: Notice? = none,
+  past: List<Frozen<Version>> = [],
+  future: List<Frozen<Version>> = [],
 }
 
 pub data Notice { text: Text, is_warning: Bool = false }
@@ -35,18 +59,38 @@ pub fn App.stance(self) -> Stance {
   review.stance_during(@sheet.plan, @cursor.row, @cursor.percent)
 }
 
-// Any command stops the playback.
+// Any command stops the playback. One that's refused says why.
 pub fn App.run(edit self, command: Command) {
-  was_playing = replace(edit @is_playing, false)
+  @is_playing = command is :play and not @is_playing
   @notice = none
+  @obey(command) catch refused { @warn(refused.reason) }
+}
+
+fn App.obey(edit self, command: Command) {
+  // As in a spreadsheet, going on to anything else enters what was typed.
+  if command is not :type_char(_) | :erase | :cancel { @enter_typed() }
+
   match command {
+    :type_char(char) => @typed.push_char(char)
+    :erase => _ = @typed.pop()
+    :cancel => @typed.clear()
+    :enter | :play => {}
     :move(direction) => @move(direction)
     :step_forward => @step_forward()
     :step_back => @step(-step_percent)
-    :play => @is_playing = not was_playing
     :next_trouble => @go_to_next_trouble()
+    :nudge(amount) => @set_selected(@selected_value() + amount)
+    :repeat_row => @repeat_row()
+    :split_row => @split_row()
+    :remove_row => @remove_row()
+    :undo => @undo()
+    :redo => @redo()
+    :quit => @is_done = true
   }
 }
+
+pub fn App.inform(edit self, text: Str) { @notice = Notice { text } }
+pub fn App.warn(edit self, text: Str) { @notice = Notice { text, is_warning: true } }
 
 pub fn App.step_forward(edit self) { @step(step_percent) }
 
@@ -65,11 +109,7 @@ fn App.go_to_next_trouble(edit self) {
   }
 
   later = places.first_where(place => place > (@cursor.row, @cursor.percent))
-  (row, percent) = later else places.first() else {
-    @notice = Notice { text: "No row has any trouble." }
-    return
-  }
-
+  (row, percent) = later else places.first() else return @inform("No row has any trouble.")
   @cursor = Cursor { ..@cursor, row, percent }
 }
 

@@ -3,7 +3,9 @@ import arrays
 import json { Json }
 import ./robot { Angle, Joint, Leg, Robot }
 
-pub type Milliseconds = Int where 1 <= it <= 3_600_000
+pub const max_ms = 3_600_000
+
+pub type Milliseconds = Int where 1 <= it <= max_ms
 
 // One leg's hip, lift and knee.
 pub type LegAngles = [Angle; 3]

@@ -19,7 +19,12 @@ pub table Leg  | label: Str | title: Str     | is_left: Bool {
   right_rear   | "RR"       | "right rear"   | false
 }
 
-pub type Joint = hip | lift | knee
+// `effect` is what a larger angle does.
+pub table Joint | effect: Str {
+  hip           | "swings it counterclockwise, seen from above"
+  lift          | "raises the thigh"
+  knee          | "swings the shin outward"
+}
 
 pub data Motor {
   low: Angle,

@@ -17,3 +17,8 @@ pub fn foot_mark(is_grounded: Bool) -> Str {
 pub fn first_in_view(selected: Int, count: Int, room: Int) -> Int {
   max(min(selected - room / 2, count - room), 0)
 }
+
+// While a number is being typed, as much of it as fits takes the place of the selected cell's text.
+pub fn selected_text(text: Str, typed: Str) -> Text {
+  if typed.is_empty() { text } else { typed.last_bytes(text.size).pad_start(text.size) }
+}

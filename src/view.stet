@@ -19,26 +19,41 @@ pub fn show(edit app: App) {
   ui.on_event(event => {
     :key(key, :plain) = event else return false
     app.run(command_for(key) else return false)
+    if app.is_done { ui.quit() }
     true
   })
-
-  if ui.is_pressed(:char('q')) { ui.quit() }
 }
 
-table command_for(key: Key) -> Command? {
-  :up        => :move(:up)
-  :down      => :move(:down)
-  :left      => :move(:left)
-  :right     => :move(:right)
-  :page_up   => :move(:page_up)
-  :page_down => :move(:page_down)
-  :home      => :move(:first)
-  :end       => :move(:last)
-  :char('.') => :step_forward
-  :char(',') => :step_back
-  :char(' ') => :play
-  :char('t') => :next_trouble
-  else       => none
+fn command_for(key: Key) -> Command? {
+  match key {
+    :up => :move(:up)
+    :down => :move(:down)
+    :left => :move(:left)
+    :right => :move(:right)
+    :page_up => :move(:page_up)
+    :page_down => :move(:page_down)
+    :home => :move(:first)
+    :end => :move(:last)
+    :char('.') => :step_forward
+    :char(',') => :step_back
+    :char(' ') => :play
+    :char('t') => :next_trouble
+    :char(char) if char is '0'..='9' | '-' => :type_char(char)
+    :backspace => :erase
+    :escape => :cancel
+    :enter => :enter
+    :char(']') => :nudge(1)
+    :char('[') => :nudge(-1)
+    :char('}') => :nudge(10)
+    :char('{') => :nudge(-10)
+    :char('n') => :repeat_row
+    :char('h') => :split_row
+    :char('d') => :remove_row
+    :char('u') => :undo
+    :char('r') => :redo
+    :char('q') => :quit
+    else => none
+  }
 }
 
 fn title_line(app: App) {
@@ -101,7 +116,17 @@ fn findings_panel(app: App) {
 fn status_line(app: App) {
   if app.notice is some(notice) {
     ui.text(notice.text, style: if notice.is_warning { styles.bad } else { styles.good })
+  } else if app.typed.is_empty() {
+    ui.label(about_cell(app))
   } else {
-    ui.label("t next trouble  space play  q quit", style: styles.muted)
+    ui.label("{app.typed}_  {about_cell(app)}", style: styles.heading)
   }
+
+  ui.label("0-9 type  [ ] nudge  t next trouble  space play  u undo  q quit", style: styles.muted)
+}
+
+fn about_cell(app: App) -> Text {
+  :angle(leg, joint) = app.cursor.column else return "Milliseconds from this row to the next."
+  motor = app.sheet.plan.robot.motor(leg, joint)
+  "{leg.label} {joint.name}, from {motor.low}° to {motor.high}°. More {joint.effect}."
 }

@@ -113,3 +113,11 @@ test "space plays the walk until another key is pressed" {
   press(edit session, edit app, each(" ", "t"), 10)
   expect app.cursor.row == 1 and app.cursor.percent == 15
 }
+
+test "typing shows in the cell, and the keys edit the table" {
+  expect selected_after("-3") == "-3" and selected_after("30\r]]\{") == "22"
+  expect screen_after("99\r").contains("99 is outside -45 to 45.")
+  expect screen_after("n").contains("5 rows in 1000 ms")
+    and screen_after("h").contains("5 rows in 800 ms")
+  expect screen_after("ddur").contains("2 rows in 400 ms")
+}

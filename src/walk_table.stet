@@ -77,10 +77,8 @@ fn draw_row(edit frame: Frame, line: Int, app: App, layout: Layout, at: Size) {
 }
 
 fn draw_cell(edit frame: Frame, app: App, at: Size, column: Column, text: Str, style: Style) {
-  frame.append(text, Style {
-    ..style,
-    reverse: at == app.cursor.row and column == app.cursor.column,
-  })
+  if at != app.cursor.row or column != app.cursor.column { return frame.append(text, style) }
+  frame.append(styles.selected_text(text, app.typed), Style { ..style, reverse: true })
 }
 
 fn angle_style(found: Review, leg: Leg, joint: Joint) -> Style {

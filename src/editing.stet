@@ -1,0 +1,84 @@
+// The commands that change the plan, and undoing them.
+part of app
+
+// A plan that undo or redo can bring back, and where the change was made.
+type Version { plan: Plan, cursor: Cursor }
+
+// Every edit goes through here. It works on a copy, so one that's refused changes nothing.
+fn App.change<E>(edit self, apply: fn(edit Plan) fails E) {
+  var plan = copy @sheet.plan
+  apply(edit plan)
+  @cursor.percent = 0
+  if plan == @sheet.plan { return }
+
+  @past.push(Frozen.of(Version { plan: @sheet.plan, cursor: @cursor }))
+  @future.clear()
+  @sheet = Frozen.of(Sheet.new(plan))
+}
+
+fn App.undo(edit self) {
+  version = @past.pop() else fail Refused { reason: "There's nothing to undo." }
+  @future.push(@exchange(version.value))
+}
+
+fn App.redo(edit self) {
+  version = @future.pop() else fail Refused { reason: "There's nothing to redo." }
+  @past.push(@exchange(version.value))
+}
+
+// Brings a version back, and returns the one that it replaces.
+fn App.exchange(edit self, version: Version) -> Frozen<Version> {
+  replaced = Frozen.of(Version { plan: @sheet.plan, cursor: version.cursor })
+  @sheet = Frozen.of(Sheet.new(version.plan))
+  @cursor = Cursor { ..version.cursor, row: min(version.cursor.row, version.plan.rows.size - 1) }
+  replaced
+}
+
+fn App.enter_typed(edit self) {
+  typed = replace(edit @typed, "")
+  if typed.is_empty() { return }
+  @set_selected(typed.to_int() else fail Refused { reason: "Can't read {typed} as a number." })
+}
+
+fn App.selected_value(self) -> Int {
+  row = @sheet.plan.rows[@cursor.row]
+  match @cursor.column {
+    :time => row.ms
+    :angle(leg, joint) => row.angle(leg, joint)
+  }
+}
+
+fn App.set_selected(edit self, value: Int) {
+  Cursor { row, column, .. } = copy @cursor
+  @change((edit plan) => match column {
+    :time => plan.rows[row].ms = entry.within(value, 1, max_ms)
+    :angle(leg, joint) => {
+      // An angle may be outside its limits, if they were narrowed later. It can still come closer.
+      (motor, was) = (plan.robot.motor(leg, joint), plan.rows[row].angle(leg, joint))
+      is_closer = was <= value < motor.low or motor.high < value <= was
+      angle = if is_closer { value } else { entry.within(value, motor.low, motor.high) }
+      plan.rows[row].angles[Int(leg)][Int(joint)] = angle
+    }
+  })
+}
+
+fn App.repeat_row(edit self) {
+  at = @cursor.row
+  @change((edit plan) => plan.repeat_row(at))
+  @cursor.row = at + 1
+}
+
+fn App.split_row(edit self) {
+  at = @cursor.row
+  if @sheet.plan.rows[at].ms < 2 { fail Refused { reason: "A move of 1 ms can't be halved." } }
+  @change((edit plan) => plan.split_row(at))
+  @cursor.row = at + 1
+}
+
+fn App.remove_row(edit self) {
+  at = @cursor.row
+  if @sheet.plan.rows.size == 1 { fail Refused { reason: "A walk needs at least one row." } }
+  @change((edit plan) => plan.remove_row(at))
+  @cursor.row = min(at, @sheet.plan.rows.size - 1)
+  @inform("Deleted row {at + 1}. Press u to bring it back.")
+}
