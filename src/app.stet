@@ -1,8 +1,9 @@
 // The state of the interface, and what the user can do to it. It knows nothing about the terminal.
 part editing
 
+import ./copy_form { CopyForm }
 import ./entry { Refused }
-import ./plan { Plan, max_ms }
+import ./plan { LegCopy, Plan, max_ms }
 import ./review { Percent }
 import ./robot { Joint, Leg }
 import ./sheet { Sheet }
@@ -30,6 +31,8 @@ pub type Command =
   | repeat_row
   | split_row
   | remove_row
+  | start_copy
+  | copy_leg(LegCopy)
   | undo
   | redo
   | quit
@@ -39,6 +42,8 @@ pub type App {
   pub readonly cursor: Cursor = Cursor {},
   // A number that's being typed into the selected cell.
   pub readonly typed: Text = "",
+  // What the copy dialog has so far, while it's open.
+  pub copying: CopyForm? = none,
   pub readonly is_playing: Bool = false,
   pub readonly is_done: Bool = false,
   // What the last command has to say.
@@ -83,6 +88,8 @@ fn App.obey(edit self, command: Command) {
     :repeat_row => @repeat_row()
     :split_row => @split_row()
     :remove_row => @remove_row()
+    :start_copy => @start_copy()
+    :copy_leg(how) => @copy_leg(how)
     :undo => @undo()
     :redo => @redo()
     :quit => @is_done = true

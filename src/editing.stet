@@ -82,3 +82,21 @@ fn App.remove_row(edit self) {
   @cursor.row = min(at, @sheet.plan.rows.size - 1)
   @inform("Deleted row {at + 1}. Press u to bring it back.")
 }
+
+fn App.start_copy(edit self) {
+  from = if @cursor.column is :angle(leg, _) { leg } else { Leg.left_front }
+  @copying = CopyForm.new(from, @sheet.plan.rows.size)
+}
+
+// The copy is exact, even where the other leg's limits are narrower. The review flags those angles.
+fn App.copy_leg(edit self, how: LegCopy) {
+  @copying = none
+  @cursor.column = :angle(how.to, :hip)
+  @change((edit plan) => plan.copy_leg(how))
+  done = "Copied {how.from.title} to {how.to.title}"
+  if @sheet.reviews.any(row => row.outside_limits[Int(how.to)].has(true)) {
+    @warn("{done}, but some angles are outside its limits.")
+  } else {
+    @inform("{done}.")
+  }
+}

@@ -2,6 +2,7 @@
 import extra/term_ui as ui
 import extra/tui { Key }
 import ./app { App, Command }
+import ./copy_form { Question }
 import ./findings
 import ./overhead
 import ./styles
@@ -14,6 +15,7 @@ pub fn show(edit app: App) {
   title_line(app)
   walk_screen(app)
   status_line(app)
+  copy_dialog(edit app)
   if app.is_playing and ui.every("playback", playback_tick) { app.step_forward() }
 
   ui.on_event(event => {
@@ -49,6 +51,7 @@ fn command_for(key: Key) -> Command? {
     :char('n') => :repeat_row
     :char('h') => :split_row
     :char('d') => :remove_row
+    :char('c') => :start_copy
     :char('u') => :undo
     :char('r') => :redo
     :char('q') => :quit
@@ -122,11 +125,38 @@ fn status_line(app: App) {
     ui.label("{app.typed}_  {about_cell(app)}", style: styles.heading)
   }
 
-  ui.label("0-9 type  [ ] nudge  t next trouble  space play  u undo  q quit", style: styles.muted)
+  ui.label(
+    "0-9 type  [ ] nudge  c copy leg  t next trouble  space play  u undo  q quit",
+    style: styles.muted,
+  )
 }
 
 fn about_cell(app: App) -> Text {
   :angle(leg, joint) = app.cursor.column else return "Milliseconds from this row to the next."
   motor = app.sheet.plan.robot.motor(leg, joint)
   "{leg.label} {joint.name}, from {motor.low}° to {motor.high}°. More {joint.effect}."
+}
+
+fn copy_dialog(edit app: App) {
+  form = app.copying else return
+  count = app.sheet.plan.rows.size
+  ui.dialog("copy", "Copy a leg", width: :fixed(56), () => {
+    for question in Question.all {
+      ui.row(padding: (1, 0), () => {
+        ui.label(question.title, width: :fixed(8))
+        ui.label("‹ {form.answer(question, count)} ›", style: tui.Style {
+          reverse: question == form.selected,
+        })
+      })
+    }
+
+    ui.label("")
+    ui.label(" ↑↓ choose  ←→ change  Enter copy  Esc cancel", style: styles.muted)
+    if ui.is_pressed(:up) { app.copying = form.selecting(-1) }
+    if ui.is_pressed(:down) { app.copying = form.selecting(1) }
+    if ui.is_pressed(:left) { app.copying = form.turning(-1, count) }
+    if ui.is_pressed(:right) { app.copying = form.turning(1, count) }
+    if ui.is_pressed(:enter) { app.run(:copy_leg(form.how)) }
+    if ui.is_pressed(:escape) { app.copying = none }
+  })
 }

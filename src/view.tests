@@ -121,3 +121,34 @@ test "typing shows in the cell, and the keys edit the table" {
     and screen_after("h").contains("5 rows in 800 ms")
   expect screen_after("ddur").contains("2 rows in 400 ms")
 }
+
+fn plan_after(keys: Str, plan: Plan = Plan.sample()) -> Plan {
+  var app = App.new(plan)
+  _ = frame_after(edit app, keys)
+  app.sheet.plan
+}
+
+test "a copy starts as the opposite leg, mirrored and half a cycle later" {
+  screen = screen_after("c")
+  expect screen.contains("‹ right front ›") and screen.contains("‹ 2 of 4 rows ›")
+  expect screen.contains("‹ yes, reverse the hip ›")
+  expect plan_after("-20\rc\r").rows[2].angles[3] == [20, -1, 9]
+}
+
+test "each answer in the copy dialog can be changed" {
+  // From the left middle to the right rear, 3 rows later, and not mirrored.
+  keys = "c" + up + right + down + right + right + down + right + down + right + "\r"
+  expect plan_after(keys).rows.map(row => Int(row.angle(:right_rear, :hip))) == [0, -14, 0, 14]
+  expect screen_after(keys).contains("Copied left middle to right rear.")
+}
+
+test "the copy dialog keeps keys from the table, and Escape closes it" {
+  expect plan_after("c]d5" + right + "\x1b") == Plan.sample()
+  expect not screen_after("c\x1b").contains("Copy a leg")
+}
+
+test "a copy that breaks the other leg's limits says so" {
+  var plan = Plan.sample()
+  plan.robot.limbs[3].motors[0].high = 15
+  expect screen_after("-20\rc\r", plan).contains("but some angles are outside its limits")
+}
