@@ -3,12 +3,19 @@ import arrays
 import json { Json }
 
 // These ranges are far past any hobby robot. They keep the geometry from overflowing.
-pub type Length = Int where 0 <= it <= 10_000        // millimeters
-pub type Offset = Int where -10_000 <= it <= 10_000  // millimeters from the middle of the body
-pub type Grams = Int where 0 <= it <= 1_000_000
+pub const max_length = 10_000
+pub const max_grams = 1_000_000
+pub const max_speed = 1_000_000
+pub const max_steps = 1_000_000
+
+pub type Length = Int where 0 <= it <= 10_000  // millimeters
+
+// millimeters from the middle of the body
+pub type Offset = Int where -max_length <= it <= max_length
+pub type Grams = Int where 0 <= it <= max_grams
 pub type Angle = Int where -180 <= it <= 180              // degrees
-pub type Speed = Int where 1 <= it <= 1_000_000           // degrees a second
-pub type Steps = Int where -1_000_000 <= it <= 1_000_000  // the motor's own units
+pub type Speed = Int where 1 <= it <= max_speed           // degrees a second
+pub type Steps = Int where -max_steps <= it <= max_steps  // the motor's own units
 
 pub table Leg  | label: Str | title: Str     | is_left: Bool {
   left_front   | "LF"       | "left front"   | true
