@@ -3,6 +3,7 @@ part editing
 
 import ./copy_form { CopyForm }
 import ./entry { Refused }
+import ./measures { Measure }
 import ./plan { LegCopy, Plan, max_ms }
 import ./review { Percent }
 import ./robot { Joint, Leg }
@@ -12,8 +13,18 @@ import ./stance { Stance }
 // A column of the table that can be edited.
 pub type Column = time | angle(Leg, Joint)
 
-// `percent` is how far the overhead view has got from this row toward the next.
-pub data Cursor { row: Size = 0, percent: Percent = 0, column: Column = :angle(:left_front, :hip) }
+pub type Screen = walk | robot
+
+pub data Cursor {
+  screen: Screen = :walk,
+  row: Size = 0,
+  // How far the overhead view has got from this row toward the next.
+  percent: Percent = 0,
+  column: Column = :angle(:left_front, :hip),
+  // The selected cell of the robot's screen.
+  measure: Measure = :limb(:hip_length),
+  leg: Leg = :left_front,
+}
 
 pub type Direction = up | down | left | right | page_up | page_down | first | last
 
@@ -23,6 +34,7 @@ pub type Command =
   | cancel
   | enter
   | move(Direction)
+  | switch_screen
   | step_forward
   | step_back
   | play
@@ -33,6 +45,7 @@ pub type Command =
   | remove_row
   | start_copy
   | copy_leg(LegCopy)
+  | give_all_legs
   | undo
   | redo
   | quit
@@ -74,6 +87,9 @@ pub fn App.run(edit self, command: Command) {
 fn App.obey(edit self, command: Command) {
   // As in a spreadsheet, going on to anything else enters what was typed.
   if command is not :type_char(_) | :erase | :cancel { @enter_typed() }
+  if screen_of(command) is some(screen) and screen != @cursor.screen {
+    fail Refused { reason: "That key is for the {screen.name}'s screen. Press Tab to go there." }
+  }
 
   match command {
     :type_char(char) => @typed.push_char(char)
@@ -81,6 +97,7 @@ fn App.obey(edit self, command: Command) {
     :cancel => @typed.clear()
     :enter | :play => {}
     :move(direction) => @move(direction)
+    :switch_screen => @cursor.screen = if @cursor.screen is :walk { :robot } else { :walk }
     :step_forward => @step_forward()
     :step_back => @step(-step_percent)
     :next_trouble => @go_to_next_trouble()
@@ -90,10 +107,20 @@ fn App.obey(edit self, command: Command) {
     :remove_row => @remove_row()
     :start_copy => @start_copy()
     :copy_leg(how) => @copy_leg(how)
+    :give_all_legs => @give_all_legs()
     :undo => @undo()
     :redo => @redo()
     :quit => @is_done = true
   }
+}
+
+// The only screen that a command works on, so that it can't change what's out of sight.
+fn screen_of(command: Command) -> Screen? {
+  if command is :repeat_row | :split_row | :remove_row | :start_copy | :next_trouble {
+    return :walk
+  }
+
+  if command is :give_all_legs { :robot } else { none }
 }
 
 pub fn App.inform(edit self, text: Str) { @notice = Notice { text } }
@@ -121,11 +148,20 @@ fn App.go_to_next_trouble(edit self) {
 }
 
 fn App.move(edit self, direction: Direction) {
-  @cursor.percent = 0
-  @cursor.row = moved_row(@cursor.row, @sheet.plan.rows.size, direction)
-  all = columns()
-  at = all.find(@cursor.column) else panic("every column is listed")
-  @cursor.column = all[moved_column(at, all.size, direction)]
+  match @cursor.screen {
+    :walk => {
+      @cursor.percent = 0
+      @cursor.row = moved_row(@cursor.row, @sheet.plan.rows.size, direction)
+      all = columns()
+      at = all.find(@cursor.column) else panic("every column is listed")
+      @cursor.column = all[moved_column(at, all.size, direction)]
+    }
+    :robot => {
+      all = measures.all()
+      @cursor.measure = all[moved_row(@cursor.measure.index(), all.size, direction)]
+      @cursor.leg = Leg.all[moved_column(Int(@cursor.leg), Leg.all.size, direction)]
+    }
+  }
 }
 
 fn columns() -> List<Column> {

@@ -41,6 +41,7 @@ fn App.enter_typed(edit self) {
 }
 
 fn App.selected_value(self) -> Int {
+  if @cursor.screen is :robot { return @cursor.measure.get(@sheet.plan.robot, @cursor.leg) }
   row = @sheet.plan.rows[@cursor.row]
   match @cursor.column {
     :time => row.ms
@@ -49,7 +50,11 @@ fn App.selected_value(self) -> Int {
 }
 
 fn App.set_selected(edit self, value: Int) {
-  Cursor { row, column, .. } = copy @cursor
+  Cursor { screen, row, column, measure, leg: selected, .. } = copy @cursor
+  if screen is :robot {
+    return @change((edit plan) => measure.set(edit plan.robot, selected, value))
+  }
+
   @change((edit plan) => match column {
     :time => plan.rows[row].ms = entry.within(value, 1, max_ms)
     :angle(leg, joint) => {
@@ -60,6 +65,11 @@ fn App.set_selected(edit self, value: Int) {
       plan.rows[row].angles[Int(leg)][Int(joint)] = angle
     }
   })
+}
+
+fn App.give_all_legs(edit self) {
+  (measure, value) = (@cursor.measure, @selected_value())
+  @change((edit plan) => for leg in Leg.all { measure.set(edit plan.robot, leg, value) })
 }
 
 fn App.repeat_row(edit self) {

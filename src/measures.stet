@@ -39,6 +39,8 @@ pub fn all() -> List<Measure> {
   measures + OfBody.all.map(which => Measure.body(which))
 }
 
+pub fn Measure.index(self) -> Size { all().find(self) else panic("every measure is listed") }
+
 pub fn Measure.title(self) -> Text {
   match self {
     :limb(which) => which.title

@@ -8,9 +8,8 @@ pub const max_grams = 1_000_000
 pub const max_speed = 1_000_000
 pub const max_steps = 1_000_000
 
-pub type Length = Int where 0 <= it <= 10_000  // millimeters
-
-// millimeters from the middle of the body
+// Lengths are in millimeters, and an offset is from the middle of the body.
+pub type Length = Int where 0 <= it <= max_length
 pub type Offset = Int where -max_length <= it <= max_length
 pub type Grams = Int where 0 <= it <= max_grams
 pub type Angle = Int where -180 <= it <= 180              // degrees

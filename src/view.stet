@@ -1,10 +1,11 @@
 // What the screen shows, and what each key does.
 import extra/term_ui as ui
 import extra/tui { Key }
-import ./app { App, Command }
+import ./app { App, Command, Screen }
 import ./copy_form { Question }
 import ./findings
 import ./overhead
+import ./robot_table
 import ./styles
 import ./walk_table
 
@@ -13,7 +14,11 @@ const playback_tick = 40ms
 // This runs again after every key or timer, so it changes the state only inside a handler.
 pub fn show(edit app: App) {
   title_line(app)
-  walk_screen(app)
+  match app.cursor.screen {
+    :walk => walk_screen(app)
+    :robot => robot_screen(app)
+  }
+
   status_line(app)
   copy_dialog(edit app)
   if app.is_playing and ui.every("playback", playback_tick) { app.step_forward() }
@@ -36,6 +41,7 @@ fn command_for(key: Key) -> Command? {
     :page_down => :move(:page_down)
     :home => :move(:first)
     :end => :move(:last)
+    :tab => :switch_screen
     :char('.') => :step_forward
     :char(',') => :step_back
     :char(' ') => :play
@@ -52,6 +58,7 @@ fn command_for(key: Key) -> Command? {
     :char('h') => :split_row
     :char('d') => :remove_row
     :char('c') => :start_copy
+    :char('a') => :give_all_legs
     :char('u') => :undo
     :char('r') => :redo
     :char('q') => :quit
@@ -63,7 +70,7 @@ fn title_line(app: App) {
   plan = app.sheet.plan
   troubled = app.sheet.reviews.count(row => row.has_trouble())
   ui.row(gap: 2, () => {
-    ui.label("Walk", style: styles.heading)
+    ui.label(if app.cursor.screen is :walk { "Walk" } else { "Robot" }, style: styles.heading)
     ui.label("{plan.rows.size.with_noun("row", "rows")} in {plan.cycle_ms()} ms")
     if troubled == 0 {
       ui.label("no trouble", style: styles.good)
@@ -78,14 +85,22 @@ fn walk_screen(app: App) {
     ui.canvas((edit frame) => walk_table.draw(edit frame, app))
     height = min(rows * 6 / 11, 20)
     ui.row(height: :fixed(height), () => {
-      overhead_panel(app, min(2 * height + 10, columns * 2 / 5))
+      overhead_panel(app, min(2 * height + 10, columns * 2 / 5), height)
       findings_panel(app)
     })
   })
 }
 
-fn overhead_panel(app: App, width: Size) {
-  ui.panel("From above, facing up", width: :fixed(width), height: :fill, () => {
+fn robot_screen(app: App) {
+  ui.with_size((columns, rows) => ui.row(() => {
+    ui.canvas((edit frame) => robot_table.draw(edit frame, app))
+    spare = min(columns - robot_table.full_width(app.sheet.plan.robot) - 1, 50)
+    if spare >= 20 { overhead_panel(app, spare, min(spare / 2, rows)) }
+  }))
+}
+
+fn overhead_panel(app: App, width: Size, height: Size) {
+  ui.panel("From above", width: :fixed(width), height: :fixed(height), () => {
     others = app.sheet.reviews.map(row => row.stance)
     ui.canvas((edit frame) => overhead.draw(edit frame, app.stance(), others))
   })
@@ -125,13 +140,16 @@ fn status_line(app: App) {
     ui.label("{app.typed}_  {about_cell(app)}", style: styles.heading)
   }
 
-  ui.label(
-    "0-9 type  [ ] nudge  c copy leg  t next trouble  space play  u undo  q quit",
-    style: styles.muted,
-  )
+  ui.label(hints(app.cursor.screen), style: styles.muted)
+}
+
+table hints(screen: Screen) -> Str {
+  :walk  => "Tab robot  0-9 type  [ ] nudge  c copy leg  t trouble  q quit"
+  :robot => "Tab walk  0-9 type  [ ] nudge  a same for all legs  u undo  q quit"
 }
 
 fn about_cell(app: App) -> Text {
+  if app.cursor.screen is :robot { return app.cursor.measure.help() }
   :angle(leg, joint) = app.cursor.column else return "Milliseconds from this row to the next."
   motor = app.sheet.plan.robot.motor(leg, joint)
   "{leg.label} {joint.name}, from {motor.low}° to {motor.high}°. More {joint.effect}."

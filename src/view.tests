@@ -1,5 +1,6 @@
 // A Session runs the view with no terminal.
 import ./plan { Plan }
+import ./robot
 
 const up = "\x1b[A"
 const down = "\x1b[B"
@@ -151,4 +152,35 @@ test "a copy that breaks the other leg's limits says so" {
   var plan = Plan.sample()
   plan.robot.limbs[3].motors[0].high = 15
   expect screen_after("-20\rc\r", plan).contains("but some angles are outside its limits")
+}
+
+test "Tab shows the robot, where a length is entered for one leg or for all" {
+  expect screen_after("\t").contains("shin length, mm          80   80   80   80   80   80")
+  one = "\t" + down + down + right + "95\r"
+  expect screen_after(one).contains("shin length, mm          80   95   80   80   80   80")
+  expect screen_after(one + "\t").contains("○●○ ○○○ TIPS")
+  expect plan_after(one + "a").robot.limbs.all(limb => limb.shin_length == 95)
+  expect plan_after(one + "a\tuu") == Plan.sample()
+}
+
+test "the body's measures are at the end, with one cell each" {
+  expect selected_after("\t" + end + up.repeat(5)) == "400"
+  expect plan_after("\t" + up.repeat(4) + "25\r").robot.weight_x == 25
+}
+
+test "narrowing a limit flags the angles past it, and doesn't change them" {
+  keys = "\t" + down.repeat(8) + "10\t"
+  expect plan_after(keys).rows == Plan.sample().rows
+    and screen_after(keys).contains("ok 98   limit")
+}
+
+test "a value that one leg can't take is given to none" {
+  var plan = Plan.sample()
+  plan.robot.limbs[0].motors[0] = robot.Motor { ..plan.robot.limbs[0].motors[0], low: 50, high: 60 }
+  plan.robot.limbs[1].motors[0].high = 60
+  expect plan_after("\t" + down.repeat(7) + "a", plan) == plan
+}
+
+test "rows can't be changed from the robot's screen" {
+  expect plan_after("\t" + each("d", "n", "h", "c\r")) == Plan.sample()
 }
