@@ -61,6 +61,8 @@ pub type App {
   pub readonly is_done: Bool = false,
   // What the last command has to say.
   pub readonly notice: Notice? = none,
+  // Why the plan isn't saved. It stays on the screen until it is.
+  pub save_trouble: Text? = none,
   past: List<Frozen<Version>> = [],
   future: List<Frozen<Version>> = [],
 }

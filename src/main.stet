@@ -1,26 +1,47 @@
-// gait
+// gait FILE
 //
-// Shows a screen on the terminal until the user quits.
+// Edits the walk of a six-legged robot on the terminal, and saves it in FILE as it changes.
 import cli
 import io
+import json
 import screen_io { ScreenIo }
 import terminal
 import extra/term_ui as ui
 import ./app { App }
-import ./plan { Plan }
+import ./storage { PlanFile }
 import ./view
 
-// Edits the walk of a six-legged robot.
-data Options is cli.Cli {}
+// Edits the walk of a six-legged robot, and flags tipping and dragging feet.
+data Options {
+  file: cli.File,  // the robot and its walk, which start as a sample if the file is missing
+}
+
+Options is cli.Cli { file as "FILE" }
 
 // How long the program has to finish after a signal such as SIGTERM.
 const time_to_stop = 5s
+const save_interval = 250ms
+
+type State { app: App, file: PlanFile }
+type Failure { message: LogLine }
+
+// Editing goes on after a save fails, and it's tried again.
+fn autosave(options: Options, edit state: State) {
+  if state.file.is_behind(state.app.sheet.plan) and ui.every("save", save_interval) {
+    state.app.save_trouble = none
+    state.file.save(options.file.path(), state.app.sheet.plan) catch e {
+      state.app.save_trouble = "Not saved: {e}"
+    }
+  }
+}
 
 // Takes over the terminal, runs the view until it ends, and then puts the terminal back.
-fn run_on_screen(edit app: App) -> ui.Ending {
+fn run_on_screen(options: Options, edit state: State) -> ui.Ending {
+  screen_options = ui.Options { uses_mouse: false, uses_alt: false }
   (ending, received) = terminal.full_screen(time_to_stop, screen => with ScreenIo = screen.io() {
-    ui.run(edit app, (edit draft, edit provider) => with ui.View = edit provider {
-      view.show(edit draft)
+    ui.run(edit state, screen_options, (edit draft, edit provider) => with ui.View = edit provider {
+      view.show(edit draft.app)
+      autosave(options, edit draft)
     })
   })
 
@@ -29,14 +50,32 @@ fn run_on_screen(edit app: App) -> ui.Ending {
   ending
 }
 
-fn main() -> u8 {
-  _ = cli.read<Options>("gait") catch e { return cli.report(e) }
-  var app = App.new(Plan.sample())
-  ending = run_on_screen(edit app) catch e {
-    return io.report(1, "gait: can't use the terminal: {e}")
+fn run(options: Options) -> ui.Ending {
+  path = options.file.path()
+  (plan, file) = storage.open(path) catch e {
+    fail Failure { message: "can't read {options.file}: {e}" }
   }
 
-  // Save the user's work however it ended, but act on what they chose only after a quit.
+  var state = State { app: App.new(plan), file }
+  if file.is_new() {
+    state.app.inform("This is a sample. Press Tab to enter your own robot.")
+  }
+
+  ending = run_on_screen(options, edit state) catch e {
+    fail Failure { message: "can't use the terminal: {e}" }
+  }
+
+  state.file.save(path, state.app.sheet.plan) catch e {
+    Console.print(json.encode(state.app.sheet.plan))
+    fail Failure { message: "can't save your work, so it's printed above: {e}" }
+  }
+
+  ending
+}
+
+fn main() -> u8 {
+  options = cli.read<Options>("gait") catch e { return cli.report(e) }
+  ending = run(options) catch failure { return io.report(1, "gait: {failure.message}") }
   match ending {
     :quit => 0
     :interrupted => 130  // as a shell reports Ctrl-C

@@ -1,38 +1,139 @@
-// These tests run the real main on a fake terminal. Time is simulated, so waiting takes no time.
-import sockets { FakeSignals }
-import system { FakeEnv, FakeLog, FakeStdin, FakeStdout }
-import unix { FakeTerminal }
+// These tests run the real main on a simulated machine, where waiting takes no time.
+import extra/tui
+import server/scenarios {
+  HostProcess, becomes_true, main_host, read_file, run_command, start_command, wait, write_file,
+}
+import ./plan { Plan }
 
-with Env = FakeEnv.new(),
-  Log = FakeLog.new(),
-  Signals = FakeSignals.new(),
-  Stdin = FakeStdin { input: [], stays_open: true },
-  Stdout, Console = FakeStdout.new(),
-  Terminal = FakeTerminal.new()
-
-test "q quits, and the terminal is put back" {
-  // If the q were lost, the program would rightly keep running.
-  run_as_written()
-  Stdin.after(1s, "\x1b[B")
-  Stdin.after(2s, "q")
-  expect main() == 0 and Terminal.mode is :normal
-  expect Stdout.out.contains("left front")
+fn screen(program: HostProcess) -> Text {
+  var pane = tui.Pane.new(80, 24, 0)
+  _ = pane.push(program.terminal_output().bytes)
+  pane.frame(0).text()
 }
 
-test "Ctrl-C isn't a success" {
-  run_as_written()
-  Stdin.after(1s, "\x03")
-  expect main() == 130
+// Types the keys, and waits for the screen to show the text.
+fn press(program: HostProcess, keys: Str, expected: Str) {
+  program.type_text(keys)
+  expect becomes_true(2s, () => screen(program).contains(expected))
 }
 
-test "the terminal is put back after SIGTERM" {
-  run_as_written()  // If the signal were lost, the program would rightly keep running.
-  Signals.after(1s, :term)
-  _ = main()
-  expect Terminal.mode is :normal and Signals.exit_signal == :term
+fn start(arguments: Str = "walk.json") -> HostProcess {
+  program = start_command(arguments, has_terminal: true)
+  press(program, "", "left front")
+  program
 }
 
-test "it says so if there's no terminal" {
-  Terminal.attached = false
-  expect main() == 1 and Log.lines.any(line => line.contains("can't use the terminal"))
+fn finish(program: HostProcess) -> Int? {
+  program.type_text("q")
+  program.wait_for_exit(10s)
+}
+
+fn on_machine(scene: fn()) { scenarios.run(main, autostart: false, scene) }
+
+// The first angle in the file.
+fn saved_angle() -> Int? {
+  json.decode_saved<Plan>(try read_file("walk.json")).rows[0].angles[0][0] catch e { panic("{e}") }
+}
+
+test "a new file starts as the sample, and isn't written until something changes" with scenarios {
+  on_machine(() => {
+    program = start()
+    expect screen(program).contains("This is a sample.")
+    expect finish(program) == 0 and read_file("walk.json") is none
+  })
+}
+
+test "a change is saved within a moment, and is there the next time" with scenarios {
+  on_machine(() => {
+    first = start()
+    press(first, "-33\r", "-33")
+    wait(500ms)
+    first.signal(:kill)
+    expect screen(start()).contains("-33")
+  })
+}
+
+test "the last change is saved however the program is stopped" with scenarios {
+  on_machine(() => {
+    program = start()
+    press(program, "-33\r", "-33")
+    match each(0..4) {
+      0 => expect finish(program) == 0
+      1 => {
+        program.type_text("\x03")
+        expect program.wait_for_exit(10s) == 130
+      }
+      2 => program.signal(:term)
+      else => program.signal(:hup)
+    }
+
+    expect program.wait_for_exit(10s) is not none and saved_angle() == -33
+  })
+}
+
+test "two copies on one file don't overwrite each other, and the loser is told" with scenarios {
+  on_machine(() => {
+    (first, second) = (start(), start())
+    first.type_text("-31\r")
+    second.type_text("-32\r")
+    wait(1s)
+    (winner, loser) = if saved_angle() == -31 { (first, second) } else { (second, first) }
+    kept = saved_angle()
+    expect screen(loser).contains("Not saved: another program has changed the file")
+    expect finish(winner) == 0 and finish(loser) == 1 and saved_angle() == kept
+    expect loser.terminal_output().contains(if kept == -31 { "[[-32," } else { "[[-31," })
+  })
+}
+
+test "a save that fails is shown, and tried again" with scenarios {
+  on_machine(() => {
+    program = start()
+    main_host().edit_disk(disk => disk.free_bytes = 0)
+    press(program, "-33\r", "Not saved")
+    main_host().edit_disk(disk => disk.free_bytes = 1 << 30)
+    wait(1s)
+    expect saved_angle() == -33 and not screen(program).contains("Not saved")
+  })
+}
+
+test "whatever fails, the file is whole, and a clean exit means that it's saved" with scenarios {
+  on_machine(() => {
+    write_file("walk.json", json.encode(Plan.sample()))
+    code = simulate(() => {
+      program = start_command("walk.json", has_terminal: true)
+      wait(1s)
+      program.type_text("-31\r")
+      wait(1s)
+      program.type_text("-32\rq")
+      program.wait_for_exit(1m)
+    })
+
+    angle = saved_angle()
+    expect angle == -32 or (code != 0 and (angle == -31 or angle == -11))
+  })
+}
+
+test "a file that isn't a valid plan is left alone" with scenarios {
+  on_machine(() => {
+    sample = json.encode(Plan.sample())
+    text = each(
+      Text("shopping list"),
+      sample.replace(`"ms":200`, `"ms":0`),
+      sample.replace(`"low":-45`, `"low":46`),
+      sample.replace(`"body_grams":400`, `"body_grams":0`),
+      sample.replace(`"quarter_turn":1000`, `"quarter_turn":0`),
+      "{sample.cut_text(`"rows":`).0}\"rows\":[]\}",
+    )
+    write_file("walk.json", text)
+    result = run_command("walk.json")
+    expect result.exit_code == 1 and result.stderr.contains("can't read")
+    expect read_file("walk.json") == text
+  })
+}
+
+test "it says so if there's no terminal or no file" with scenarios {
+  on_machine(() => {
+    expect run_command("walk.json").stderr.contains("can't use the terminal")
+    expect run_command("").exit_code == 2
+  })
 }

@@ -15,7 +15,7 @@ pub data Row { ms: Milliseconds, angles: [LegAngles; 6] }
 
 pub data Plan { robot: Robot, rows: List<Row> } where rows.size > 0, "a walk needs a row"
 
-pub Plan is Json
+pub Plan is Json { is_saved = true }
 
 pub fn Row.angle(self, leg: Leg, joint: Joint) -> Angle { @angles[Int(leg)][Int(joint)] }
 

@@ -132,6 +132,7 @@ fn findings_panel(app: App) {
 }
 
 fn status_line(app: App) {
+  if app.save_trouble is some(trouble) { ui.text(trouble, style: styles.bad) }
   if app.notice is some(notice) {
     ui.text(notice.text, style: if notice.is_warning { styles.bad } else { styles.good })
   } else if app.typed.is_empty() {
