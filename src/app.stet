@@ -3,6 +3,7 @@ part editing
 
 import ./copy_form { CopyForm }
 import ./entry { Refused }
+import ./export
 import ./measures { Measure }
 import ./plan { LegCopy, Plan, max_ms }
 import ./review { Percent }
@@ -48,6 +49,7 @@ pub type Command =
   | give_all_legs
   | undo
   | redo
+  | export
   | quit
 
 pub type App {
@@ -63,6 +65,8 @@ pub type App {
   pub readonly notice: Notice? = none,
   // Why the plan isn't saved. It stays on the screen until it is.
   pub save_trouble: Text? = none,
+  // Motor positions that are waiting to be written.
+  exported: Text? = none,
   past: List<Frozen<Version>> = [],
   future: List<Frozen<Version>> = [],
 }
@@ -112,6 +116,7 @@ fn App.obey(edit self, command: Command) {
     :give_all_legs => @give_all_legs()
     :undo => @undo()
     :redo => @redo()
+    :export => @prepare_export()
     :quit => @is_done = true
   }
 }
@@ -127,6 +132,32 @@ fn screen_of(command: Command) -> Screen? {
 
 pub fn App.inform(edit self, text: Str) { @notice = Notice { text } }
 pub fn App.warn(edit self, text: Str) { @notice = Notice { text, is_warning: true } }
+
+// If some joint has no position, the cursor goes to it.
+fn App.prepare_export(edit self) {
+  @exported = export.to_csv(@sheet.plan) catch refusal {
+    export.Refusal { row, leg, joint } = refusal
+    @cursor = Cursor { ..@cursor, screen: :walk, row, percent: 0, column: :angle(leg, joint) }
+    problem = if @sheet.reviews[row].outside_limits[Int(leg)][Int(joint)] {
+      "is outside its limits in row {row + 1}"
+    } else {
+      "has no whole motor position between its limits"
+    }
+
+    fail Refused { reason: "Not exported: {leg.label} {joint.name} {problem}." }
+  }
+}
+
+pub fn App.take_export(edit self) -> Text? { @exported.take() }
+
+pub fn App.report_export(edit self, file_name: Str) {
+  done = "Exported {@sheet.plan.rows.size.with_noun("row", "rows")} to {file_name}"
+  if @sheet.reviews.any(row => row.has_trouble()) {
+    @warn("{done}, but this walk still has trouble.")
+  } else {
+    @inform("{done}.")
+  }
+}
 
 pub fn App.step_forward(edit self) { @step(step_percent) }
 

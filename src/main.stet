@@ -1,4 +1,4 @@
-// gait FILE
+// gait FILE [--out CSV]
 //
 // Edits the walk of a six-legged robot on the terminal, and saves it in FILE as it changes.
 import cli
@@ -14,9 +14,10 @@ import ./view
 // Edits the walk of a six-legged robot, and flags tipping and dragging feet.
 data Options {
   file: cli.File,  // the robot and its walk, which start as a sample if the file is missing
+  out: cli.File?,  // where to export the motor positions, in place of motors.csv
 }
 
-Options is cli.Cli { file as "FILE" }
+Options is cli.Cli { file as "FILE", out as "--out CSV" }
 
 // How long the program has to finish after a signal such as SIGTERM.
 const time_to_stop = 5s
@@ -35,12 +36,32 @@ fn autosave(options: Options, edit state: State) {
   }
 }
 
+fn write_export(options: Options, edit app: App) {
+  csv = app.take_export() else return
+  out: Path = if options.out is some(file) { file.path() } else { "motors.csv" }
+  {
+    // `is_within` is what notices a plan's file that hasn't been created yet.
+    if io.is_same_file(out, options.file.path()) or io.is_within(out, options.file.path()) {
+      return app.warn(
+        "Not exported: that would overwrite the walk. Choose another file with --out."
+      )
+    }
+
+    io.save(out, csv)
+  } catch e {
+    return app.warn("Not exported: {e}")
+  }
+
+  app.report_export(out.display())
+}
+
 // Takes over the terminal, runs the view until it ends, and then puts the terminal back.
 fn run_on_screen(options: Options, edit state: State) -> ui.Ending {
   screen_options = ui.Options { uses_mouse: false, uses_alt: false }
   (ending, received) = terminal.full_screen(time_to_stop, screen => with ScreenIo = screen.io() {
     ui.run(edit state, screen_options, (edit draft, edit provider) => with ui.View = edit provider {
       view.show(edit draft.app)
+      write_export(options, edit draft.app)
       autosave(options, edit draft)
     })
   })

@@ -137,3 +137,41 @@ test "it says so if there's no terminal or no file" with scenarios {
     expect run_command("").exit_code == 2
   })
 }
+
+test "e exports the motor positions, with a number that's still being typed" with scenarios {
+  on_machine(() => {
+    (arguments, name) = each(("walk.json", "motors.csv"), ("walk.json --out legs.csv", "legs.csv"))
+    press(start(arguments), "-9e", "Exported 4 rows to {name}.")
+    lines = (read_file(name) else panic("it wasn't written")).lines().map(line => Text(line))
+    expect lines.size == 5 and lines[1].starts_with("200,1400,1489,1600,")
+  })
+}
+
+test "a walk with trouble is exported with a warning" with scenarios {
+  on_machine(() => {
+    press(start(), "45e", "but this walk still has trouble")
+    expect read_file("motors.csv") is not none
+  })
+}
+
+test "an angle outside its limits leaves the last export as it was" with scenarios {
+  on_machine(() => {
+    write_file("motors.csv", "before")
+    program = start()
+    press(program, "\t" + "\x1b[B".repeat(8) + "10e", "LF hip is outside its limits in row 3.")
+    expect screen(program).contains("Row 3") and read_file("motors.csv") == "before"
+  })
+}
+
+test "an export never replaces the walk" with scenarios {
+  on_machine(() => {
+    if each(false, true) { write_file("walk.json", json.encode(Plan.sample())) }
+    before = read_file("walk.json")
+    press(start("walk.json --out ./walk.json"), "e", "that would overwrite the walk")
+    expect read_file("walk.json") == before
+  })
+}
+
+test "an export that can't be written says so" with scenarios {
+  on_machine(() => press(start("walk.json --out missing/legs.csv"), "e", "Not exported"))
+}

@@ -61,6 +61,7 @@ fn command_for(key: Key) -> Command? {
     :char('a') => :give_all_legs
     :char('u') => :undo
     :char('r') => :redo
+    :char('e') => :export
     :char('q') => :quit
     else => none
   }
@@ -145,7 +146,7 @@ fn status_line(app: App) {
 }
 
 table hints(screen: Screen) -> Str {
-  :walk  => "Tab robot  0-9 type  [ ] nudge  c copy leg  t trouble  q quit"
+  :walk  => "Tab robot  0-9 type  [ ] nudge  c copy leg  t trouble  e export  q quit"
   :robot => "Tab walk  0-9 type  [ ] nudge  a same for all legs  u undo  q quit"
 }
 
