@@ -50,6 +50,7 @@ pub type Command =
   | undo
   | redo
   | export
+  | help
   | quit
 
 pub type App {
@@ -59,6 +60,7 @@ pub type App {
   pub readonly typed: Text = "",
   // What the copy dialog has so far, while it's open.
   pub copying: CopyForm? = none,
+  pub is_helping: Bool = false,
   pub readonly is_playing: Bool = false,
   pub readonly is_done: Bool = false,
   // What the last command has to say.
@@ -117,6 +119,7 @@ fn App.obey(edit self, command: Command) {
     :undo => @undo()
     :redo => @redo()
     :export => @prepare_export()
+    :help => @is_helping = true
     :quit => @is_done = true
   }
 }

@@ -11,6 +11,27 @@ import ./walk_table
 
 const playback_tick = 40ms
 
+const help = """
+  arrows Home End PgUp PgDn  move      Tab  the walk or the robot
+  0-9 -  type a number, then Enter     Esc  drop what's typed
+  [ ]    nudge by 1                    \{ \}  nudge by 10
+  n      new row, the same as this     c    copy a leg to another
+  h      new row, halfway to the next  a    same measure for all legs
+  d      delete this row               u r  undo, redo
+  , .    step between the rows         t    go to the next trouble
+  space  play, in slow motion          e    export the motor positions
+  q      quit (changes are saved as you make them)
+
+  ● foot on the ground   ○ foot in the air   + center of weight
+  ok 50  the weight is 50 mm inside the outline of the grounded feet
+  tip    it isn't inside, in this row or on the way to the next
+  drag   grounded feet slide against each other on the way to the next
+  fast   a joint can't reach the next row in time
+  limit  an angle is outside its joint's limits
+
+  At 0°, 0°, 0° a leg sticks straight out, with its shin pointing down.
+  """
+
 // This runs again after every key or timer, so it changes the state only inside a handler.
 pub fn show(edit app: App) {
   title_line(app)
@@ -21,6 +42,7 @@ pub fn show(edit app: App) {
 
   status_line(app)
   copy_dialog(edit app)
+  if app.is_helping { help_dialog(edit app) }
   if app.is_playing and ui.every("playback", playback_tick) { app.step_forward() }
 
   ui.on_event(event => {
@@ -62,6 +84,7 @@ fn command_for(key: Key) -> Command? {
     :char('u') => :undo
     :char('r') => :redo
     :char('e') => :export
+    :char('?') => :help
     :char('q') => :quit
     else => none
   }
@@ -146,8 +169,8 @@ fn status_line(app: App) {
 }
 
 table hints(screen: Screen) -> Str {
-  :walk  => "Tab robot  0-9 type  [ ] nudge  c copy leg  t trouble  e export  q quit"
-  :robot => "Tab walk  0-9 type  [ ] nudge  a same for all legs  u undo  q quit"
+  :walk  => "Tab robot  0-9 type  [ ] nudge  c copy leg  t trouble  e export  ? help  q quit"
+  :robot => "Tab walk  0-9 type  [ ] nudge  a same for all legs  u undo  ? help  q quit"
 }
 
 fn about_cell(app: App) -> Text {
@@ -178,5 +201,17 @@ fn copy_dialog(edit app: App) {
     if ui.is_pressed(:right) { app.copying = form.turning(1, count) }
     if ui.is_pressed(:enter) { app.run(:copy_leg(form.how)) }
     if ui.is_pressed(:escape) { app.copying = none }
+  })
+}
+
+fn help_dialog(edit app: App) {
+  ui.dialog("help", "Help (Esc closes it)", width: :fixed(75), () => {
+    ui.column(padding: (1, 0), () => ui.text(help))
+    if ui.is_pressed(:escape)
+        or ui.is_pressed(:enter)
+        or ui.is_pressed(:char('?'))
+        or ui.is_pressed(:char('q')) {
+      app.is_helping = false
+    }
   })
 }

@@ -184,3 +184,62 @@ test "a value that one leg can't take is given to none" {
 test "rows can't be changed from the robot's screen" {
   expect plan_after("\t" + each("d", "n", "h", "c\r")) == Plan.sample()
 }
+
+test "the help fits a small terminal, and keeps keys from the table" {
+  expect screen_after("?").contains("arrows") and screen_after("?").contains("shin pointing down.")
+  expect plan_after("?d]") == Plan.sample()
+  expect not screen_after("?" + each("\x1b", "\r", "?", "q")).contains("arrows")
+}
+
+const all_keys: List<Text> = [
+  up,
+  down,
+  right,
+  "\x1b[D",
+  end,
+  "\x1b[H",
+  "\x1b[5~",
+  "\x1b[6~",
+  "\t",
+  "\r",
+  "\x7f",
+  "1",
+  "9",
+  "0",
+  "-",
+  "[",
+  "]",
+  "\{",
+  "\}",
+  "n",
+  "h",
+  "d",
+  "c",
+  "a",
+  "u",
+  "r",
+  ",",
+  ".",
+  " ",
+  "t",
+  "e",
+  "?",
+]
+
+type Columns = Int where 0 <= it <= 140
+type Rows = Int where 0 <= it <= 45
+
+test "any keys can be pressed on a screen of any size" (choices: List<u8>, size: (Columns, Rows)) {
+  var app = App.new(tips_halfway())
+  _ = frame_after(
+    edit app,
+    choices.first_items(20).map(choice => all_keys[choice % all_keys.size]).join(""),
+    size,
+  )
+  expect app.cursor.row < app.sheet.plan.rows.size
+}
+
+test "any robot can be shown" (machine: robot.Robot) {
+  plan = Plan { ..tips_halfway(), robot: machine }
+  expect screen_after(each("t", "\t"), plan).contains("2 rows in 400 ms")
+}
