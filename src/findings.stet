@@ -4,8 +4,16 @@ import ./review { Review }
 import ./robot { Leg }
 import ./stance { Stance }
 
+// A real robot won't stand on a margin that's this thin, in millimeters, so it's pointed out.
+const thin_margin = 5.0
+
+pub fn is_barely_balanced(stance: Stance) -> Bool {
+  stance.is_balanced() and stance.margin() is some(margin) and margin < thin_margin
+}
+
 pub fn balance(stance: Stance) -> Text {
   millimeters = (stance.margin() else return "Tips: no foot is on the ground.").to_fixed(1)
+  if is_barely_balanced(stance) { return "Barely balanced: only {millimeters} mm inside." }
   if stance.is_balanced() { return "Balanced: the weight is {millimeters} mm inside." }
   if millimeters == "0.0" { return "Tips: the weight is right on the outline." }
   "Tips: the weight is {millimeters} mm outside."

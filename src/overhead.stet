@@ -50,7 +50,7 @@ fn Lens.cell(self, point: Point) -> (Int, Int) {
 pub fn draw(edit frame: Frame, stance: Stance, others: [Stance]) {
   if frame.columns == 0 or frame.rows == 0 { return }
   lens = Lens.new(frame, others + [stance])
-  verdict = if stance.is_balanced() { styles.good } else { styles.bad }
+  verdict = styles.of_balance(stance)
   if frame.rows >= rows_for_body {
     draw_lines(edit frame, lens, outline.sides(stance.legs.map(leg => leg.mount)), styles.muted)
   }

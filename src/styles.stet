@@ -1,5 +1,7 @@
 // The looks that the screens share.
 import extra/tui { Style }
+import ./findings
+import ./stance { Stance }
 
 pub const plain = Style {}
 pub const muted = Style { dim: true }
@@ -8,6 +10,16 @@ pub const in_the_air = Style { color: :cyan }
 pub const good = Style { color: :green }
 pub const caution = Style { color: :yellow, bold: true }
 pub const bad = Style { color: :red, bold: true }
+
+pub fn of_balance(stance: Stance) -> Style {
+  if findings.is_barely_balanced(stance) {
+    caution
+  } else if stance.is_balanced() {
+    good
+  } else {
+    bad
+  }
+}
 
 pub fn foot_mark(is_grounded: Bool) -> Str {
   if is_grounded { "●" } else { "○" }

@@ -140,10 +140,7 @@ fn findings_panel(app: App) {
   }
 
   ui.panel(title, width: :fill, height: :fill, padding: (1, 0), () => {
-    ui.text(
-      findings.balance(stance),
-      style: if stance.is_balanced() { styles.good } else { styles.bad },
-    )
+    ui.text(findings.balance(stance), style: styles.of_balance(stance))
     ui.text(findings.raised_feet(stance))
     ui.label("")
     troubles = findings.troubles(app.sheet.plan, at, app.sheet.reviews[at])

@@ -243,3 +243,18 @@ test "any robot can be shown" (machine: robot.Robot) {
   plan = Plan { ..tips_halfway(), robot: machine }
   expect screen_after(each("t", "\t"), plan).contains("2 rows in 400 ms")
 }
+
+test "a weight that's only just inside is pointed out, and one on the outline tips" {
+  // With its front feet up, the robot's outline ends at its middle feet.
+  var plan = Plan.sample()
+  plan.rows[0].angles = [[0, 20, 0], [0, 0, 0], [0, 0, 0], [0, 20, 0], [0, 0, 0], [0, 0, 0]]
+  for edit limb in plan.robot.limbs { limb.grams = 0 }
+  (weight_x, expected) = each(
+    (-5, "Balanced: the weight is 5.0 mm inside."),
+    (-4, "Barely balanced: only 4.0 mm inside."),
+    (0, "Tips: the weight is right on the outline."),
+    (1, "Tips: the weight is 1.0 mm outside."),
+  )
+  plan.robot.weight_x = weight_x
+  expect screen_after("", plan).contains(expected)
+}

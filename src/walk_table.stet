@@ -96,7 +96,7 @@ fn draw_verdict(edit frame: Frame, found: Review) {
 
   if found.is_balanced {
     margin = found.stance.margin() else panic("a balanced robot has feet on the ground")
-    frame.append(" ok {margin.round()}".pad_end(9), styles.good)
+    frame.append(" ok {margin.round()}".pad_end(9), styles.of_balance(found.stance))
   } else {
     frame.append(" TIPS".pad_end(9), styles.bad)
   }
