@@ -1,0 +1,75 @@
+#!/usr/bin/env python3
+"""Types into the built program with a walk of 10,000 rows, and checks all of its export."""
+import csv
+import fcntl
+import json
+import os
+import pty
+import random
+import signal
+import struct
+import termios
+from fractions import Fraction
+
+ROWS = 10_000
+
+
+def run(keys):
+    """Waits for the table, types the keys, and then quits."""
+    pid, terminal = pty.fork()
+    if pid == 0:
+        fcntl.ioctl(0, termios.TIOCSWINSZ, struct.pack("HHHH", 24, 80, 0, 0))
+        os.execv(os.environ["PROGRAM"], ["gait", "walk.json"])
+
+    output = b""
+    while b"trouble" not in output:
+        output += os.read(terminal, 65536)
+
+    os.write(terminal, keys + b"q")
+    try:
+        while os.read(terminal, 65536):
+            pass
+    except OSError:  # Linux reports the end of a terminal's output as an error.
+        pass
+    assert os.waitpid(pid, 0)[1] == 0
+
+
+signal.alarm(120)
+
+# Any change saves the sample, whose robot is then given odd motors and a long walk.
+run(b"d")
+with open("walk.json") as file:
+    plan = json.load(file)
+
+rng = random.Random(1)
+limbs = plan["robot"]["limbs"]
+motors = [motor for limb in limbs for motor in limb["motors"]]
+for motor in motors:
+    motor.update(low=rng.randint(-180, -1), high=rng.randint(1, 180), zero=rng.randint(0, 4095))
+    motor["quarter_turn"] = rng.choice([-1, 1]) * rng.randint(90, 2000)
+
+
+def random_row():
+    angles = [[rng.randint(m["low"], m["high"]) for m in limb["motors"]] for limb in limbs]
+    return {"ms": rng.randint(1, 999), "angles": angles}
+
+
+plan["rows"] = [random_row() for _ in range(ROWS + 1)]
+with open("walk.json", "w") as file:
+    json.dump(plan, file)
+
+run(b"de")
+rows = plan["rows"][1:]
+with open("walk.json") as file:
+    assert json.load(file)["rows"] == rows
+with open("motors.csv") as file:
+    lines = list(csv.reader(file))[1:]
+
+assert len(lines) == ROWS
+for row, (ms, *positions) in zip(rows, lines):
+    assert int(ms) == row["ms"] and len(positions) == 18
+    for motor, angle, position in zip(motors, sum(row["angles"], []), positions):
+        degrees_per_step = Fraction(90, motor["quarter_turn"])
+        reached = (int(position) - motor["zero"]) * degrees_per_step
+        assert motor["low"] <= reached <= motor["high"]
+        assert abs(reached - angle) < abs(degrees_per_step)
