@@ -25,6 +25,7 @@ pub data Review {
 // Returns a review of each row.
 pub fn review(plan: Plan) -> List<Review> {
   claim result.size == plan.rows.size
+  claim every at in 0..plan.rows.size { identical(result[at].stance, stance_during(plan, at, 0)) }
   claim every row in result {
     row.is_balanced == outline.is_inside(
       row.stance.weight,
