@@ -1,7 +1,6 @@
 // A robot and its walk, which is a cycle of rows: the last one leads back to the first.
-import arrays
 import json { Json }
-import ./robot { Angle, Joint, Leg, Robot }
+import ./robot { Angle, Joint, Leg, Robot, per_joint, per_leg }
 
 pub const max_ms = 3_600_000
 
@@ -78,13 +77,13 @@ pub fn Plan.split_row(edit self, at: Size) {
   require at < @rows.size, @rows[at].ms >= 2
 
   (from, to) = (@rows[at], @row_after(at))
-  angles: [LegAngles; 6] = arrays.filled_by(leg => halfway(from.angles[leg], to.angles[leg]))
+  angles = per_leg(leg => halfway(from.angles[leg], to.angles[leg]))
   @rows[at].ms = from.ms / 2
   @rows.insert(at + 1, Row { ms: from.ms - from.ms / 2, angles })
 }
 
 fn halfway(from: LegAngles, to: LegAngles) -> LegAngles {
-  arrays.filled_by(joint => (from[joint] + to[joint]) / 2)
+  per_joint(joint => (from[joint] + to[joint]) / 2)
 }
 
 pub fn Plan.remove_row(edit self, at: Size) {
@@ -102,9 +101,9 @@ pub fn Plan.sample() -> Plan {
     [[-14, 0, -6], [0, 0, 0], [11, -1, 9], [0, 21, -18]],
   ]
   rows = List.filled_by(4, at => {
-    left: [LegAngles; 3] = arrays.map(steps, step => step[at])
-    right: [LegAngles; 3] = arrays.map(steps, step => mirrored(step[(at + 2) % 4]))
-    Row { ms: 200, angles: [left[0], left[1], left[2], right[0], right[1], right[2]] }
+    angles =
+      per_leg(leg => if leg < 3 { steps[leg][at] } else { mirrored(steps[leg - 3][(at + 2) % 4]) })
+    Row { ms: 200, angles }
   })
 
   Plan { robot: Robot.sample(), rows }

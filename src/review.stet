@@ -1,10 +1,8 @@
 // What's wrong with each row, and with the move from it to the next.
-import arrays
 import ./drag
-import ./outline
 import ./plan { Plan, Row }
-import ./robot { Joint, Leg }
-import ./stance { Stance }
+import ./robot { Joint, Leg, per_joint, per_leg }
+import ./stance { Stance, is_over_its_feet }
 
 // How far a move has got, from 0 at its own row to 100 at the next.
 pub type Percent = Int where 0 <= it <= 100
@@ -26,13 +24,7 @@ pub data Review {
 pub fn review(plan: Plan) -> List<Review> {
   claim result.size == plan.rows.size
   claim every at in 0..plan.rows.size { identical(result[at].stance, stance_during(plan, at, 0)) }
-  claim every row in result {
-    row.is_balanced == outline.is_inside(
-      row.stance.weight,
-      row.stance.legs.filter(leg => leg.is_grounded).map(leg => leg.foot),
-    )
-  }
-
+  claim every row in result { row.is_balanced == is_over_its_feet(row.stance) }
   claim every at in 0..plan.rows.size - 1 {
     flags_speed(result[at].too_fast, plan, plan.rows[at], plan.rows[at + 1])
   }
@@ -66,6 +58,8 @@ spec fn flags_speed(flags: JointFlags, plan: Plan, from: Row, to: Row) -> Bool {
 
 fn review_row(plan: Plan, at: Size, dragging: [Leg]) -> Review {
   require at < plan.rows.size
+  claim identical(result.stance, stance_during(plan, at, 0))
+  claim result.is_balanced == is_over_its_feet(result.stance)
   claim result.tips()
     == any percent in 0..100 { not stance_during(plan, at, percent).is_balanced() }
   claim flags_speed(
@@ -76,24 +70,30 @@ fn review_row(plan: Plan, at: Size, dragging: [Leg]) -> Review {
   )
 
   stance = stance_during(plan, at, 0)
-  (row, next) = (plan.rows[at], plan.row_after(at))
+  row = plan.rows[at]
   Review {
     stance,
     is_balanced: stance.is_balanced(),
     tips_at: first_tip(plan, at),
     dragging,
-    too_fast: flag_joints((leg, joint) => {
-      degrees = (next.angles[leg][joint] - row.angles[leg][joint]).abs()
-      degrees * 1000 > plan.robot.limbs[leg].motors[joint].top_speed * row.ms
-    }),
+    too_fast: too_fast(plan, row, plan.row_after(at)),
     outside_limits: flag_joints((leg, joint) => {
       not plan.robot.limbs[leg].motors[joint].allows(row.angles[leg][joint])
     }),
   }
 }
 
+fn too_fast(plan: Plan, from: Row, to: Row) -> JointFlags {
+  claim flags_speed(result, plan, from, to)
+
+  flag_joints((leg, joint) => {
+    degrees = (to.angles[leg][joint] - from.angles[leg][joint]).abs()
+    degrees * 1000 > plan.robot.limbs[leg].motors[joint].top_speed * from.ms
+  })
+}
+
 inline fn flag_joints(is_flagged: fn(Size, Size) -> Bool) -> JointFlags {
-  arrays.filled_by(leg => [is_flagged(leg, 0), is_flagged(leg, 1), is_flagged(leg, 2)])
+  per_leg(leg => per_joint(joint => is_flagged(leg, joint)))
 }
 
 fn first_tip(plan: Plan, at: Size) -> Percent? {
@@ -132,7 +132,7 @@ fn dragging_feet(plan: Plan) -> List<List<Leg>> {
 // Every joint turns at a steady speed from one row to the next.
 pub fn stance_during(plan: Plan, at: Size, percent: Percent) -> Stance {
   (from, to) = (plan.rows[at].angles, plan.row_after(at).angles)
-  Stance.new(plan.robot, arrays.filled_by(leg => arrays.filled_by(joint => {
+  Stance.new(plan.robot, per_leg(leg => per_joint(joint => {
     F64(from[leg][joint] * (100 - percent) + to[leg][joint] * percent) / 100.0
   })))
 }

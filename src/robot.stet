@@ -1,5 +1,4 @@
 // The machine: the shape of its legs, its motors and where its weight is.
-import arrays
 import json { Json }
 
 // These ranges are far past any hobby robot. They keep the geometry from overflowing.
@@ -31,6 +30,13 @@ pub table Joint | effect: Str {
   lift          | "raises the thigh"
   knee          | "swings the shin outward"
 }
+
+// These make an array that has an item for each leg, or each joint, from its index.
+pub inline fn per_leg<T: Plain>(item: fn(Size) -> T) -> [T; 6] {
+  [item(0), item(1), item(2), item(3), item(4), item(5)]
+}
+
+pub inline fn per_joint<T: Plain>(item: fn(Size) -> T) -> [T; 3] { [item(0), item(1), item(2)] }
 
 pub data Motor {
   low: Angle,
@@ -78,30 +84,33 @@ pub fn Motor.allows(self, angle: Angle) -> Bool { @low <= angle <= @high }
 
 // A small kit with ordinary servos, which a new file starts with.
 pub fn Robot.sample() -> Robot {
-  mounts: [(Offset, Offset, Angle); 6] = [
-    (60, 35, 60),
-    (0, 45, 90),
-    (-60, 35, 120),
-    (60, -35, -60),
-    (0, -45, -90),
-    (-60, -35, -120),
-  ]
   Robot {
-    limbs: arrays.map(mounts, ((mount_x, mount_y, direction)) => Limb {
-      mount_x,
-      mount_y,
-      direction,
-      hip_length: 25,
-      thigh_length: 55,
-      shin_length: 80,
-      grams: 40,
-      motors: [servo(-45, 45), servo(-60, 75), servo(-60, 60)],
-    }),
+    limbs: [
+      sample_limb(60, 35, 60),
+      sample_limb(0, 45, 90),
+      sample_limb(-60, 35, 120),
+      sample_limb(60, -35, -60),
+      sample_limb(0, -45, -90),
+      sample_limb(-60, -35, -120),
+    ],
     body_grams: 400,
     weight_x: 0,
     weight_y: 0,
     ground_tolerance: 2,
     slip_tolerance: 5,
+  }
+}
+
+fn sample_limb(mount_x: Offset, mount_y: Offset, direction: Angle) -> Limb {
+  Limb {
+    mount_x,
+    mount_y,
+    direction,
+    hip_length: 25,
+    thigh_length: 55,
+    shin_length: 80,
+    grams: 40,
+    motors: [servo(-45, 45), servo(-60, 75), servo(-60, 60)],
   }
 }
 

@@ -1,7 +1,6 @@
 // Where the legs are at one moment, which feet touch the ground, and whether the robot stands.
-import arrays
 import ./outline { Coordinate, Point }
-import ./robot { Leg, Limb, Robot }
+import ./robot { Leg, Limb, Robot, per_leg }
 
 // One leg's hip, lift and knee, in degrees. Between two rows they needn't be whole.
 pub type LegDegrees = [F64; 3]
@@ -16,11 +15,11 @@ type Spot { point: Point, z: Coordinate }
 
 // The body is level, and rests on whatever is lowest: usually a foot, but maybe a knee or itself.
 pub fn Stance.new(robot: Robot, degrees: [LegDegrees; 6]) -> Stance {
-  spots: [(Spot, Spot); 6] = arrays.filled_by(i => knee_and_foot(robot.limbs[i], degrees[i]))
+  spots = per_leg(i => knee_and_foot(robot.limbs[i], degrees[i]))
   var ground = 0
   for (knee, foot) in spots { ground = min(ground, min(knee.z, foot.z)) }
 
-  legs: [PlacedLeg; 6] = arrays.filled_by(i => {
+  legs = per_leg(i => {
     (knee, foot) = spots[i]
     height = foot.z - ground
     PlacedLeg {
@@ -77,9 +76,12 @@ pub fn Stance.grounded_feet(self) -> List<Point> {
   @legs.filter(leg => leg.is_grounded).map(leg => leg.foot)
 }
 
+pub spec fn is_over_its_feet(stance: Stance) -> Bool {
+  outline.is_inside(stance.weight, stance.legs.filter(leg => leg.is_grounded).map(leg => leg.foot))
+}
+
 pub fn Stance.is_balanced(self) -> Bool {
-  claim result
-    == outline.is_inside(@weight, @legs.filter(leg => leg.is_grounded).map(leg => leg.foot))
+  claim result == is_over_its_feet(self)
 
   // It never counts on a foot that's in the air, or on feet that are all to one side.
   claim if result {

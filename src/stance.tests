@@ -1,3 +1,5 @@
+import ./robot { Angle, per_joint }
+
 const straight: LegDegrees = [0.0, 0.0, 0.0]
 const raised: LegDegrees = [0.0, 30.0, 0.0]
 
@@ -67,8 +69,8 @@ test "no foot is grounded when it rests on its belly or its knees" {
   expect stance.grounded_feet().is_empty() and not stance.is_balanced() and stance.margin() is none
 }
 
-test "any robot can be placed in any pose" (robot: Robot, angles: [[robot.Angle; 3]; 6]) {
-  stance = Stance.new(robot, arrays.map(angles, leg => arrays.map(leg, angle => F64(angle))))
+test "any robot can be placed in any pose" (robot: Robot, angles: [[Angle; 3]; 6]) {
+  stance = Stance.new(robot, per_leg(leg => per_joint(joint => F64(angles[leg][joint]))))
   expect stance.legs.all(leg => leg.height >= 0)
   expect stance.grounded_feet().size >= 3 or not stance.is_balanced()
 }
