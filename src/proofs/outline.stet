@@ -22,7 +22,6 @@ proof fn inside_means_no_gap(weight: Point, feet: [Point]) {
       dx = weight.y - foot.y
       dy = foot.x - weight.x
       prove is_stopped(weight, feet, dx, dy)
-      prove every next in feet { reach(weight, next, dx, dy) == turn(weight, foot, next) }
     }
   }
 }
@@ -58,14 +57,17 @@ proof fn one_is_leftmost(weight: Point, feet: [Point], dx: Int, dy: Int) {
   }
 
   if turn(weight, best, last) <= 0 {
+    // The last foot isn't farther left, so the same one is still leftmost.
     prove is_leftmost(weight, feet, best)
   } else if rest.first_where(foot => turn(weight, last, foot) > 0) is some(opposite) {
     prove every foot in feet { turn(weight, opposite, foot) <= 0 } by {
       half_turn_is_last(weight, best, last, opposite, foot, dx, dy)
     }
 
+    // A foot that's left of the last one too is exactly opposite `best`, at the other edge.
     prove is_leftmost(weight, feet, opposite)
   } else {
+    // Otherwise the last foot takes over.
     prove is_leftmost(weight, feet, last)
   }
 }
@@ -104,6 +106,8 @@ proof fn not_both_on_edge(weight: Point, a: Point, b: Point, dx: Int, dy: Int) {
 
   prove turn(weight, a, b) * dx
     == reach(weight, a, dx, dy) * (b.y - weight.y) - reach(weight, b, dx, dy) * (a.y - weight.y)
+
+  // The same holds for dy, so if both reaches were 0, the direction would be too.
   prove turn(weight, a, b) * dy
     == reach(weight, b, dx, dy) * (a.x - weight.x) - reach(weight, a, dx, dy) * (b.x - weight.x)
 }
