@@ -6,7 +6,9 @@
 - **What is a motor position?** A straight-line function of the angle, which the user gives for each
   motor. The default suits a hobby servo's pulse in microseconds.
 - **Should a walk that tips, drags or is too fast be exported?** It is, with a warning, since he may
-  want to try it on a stand. Only an angle outside its limits stops an export.
+  want to try it on a stand. Only a joint's limits can stop an export.
+- **When does a foot drag?** When it and another grounded foot change their spacing by more than the
+  slip tolerance, which is 5 mm at first, counted from when both were down.
 
 ## Rules that must always hold
 1. A pose is marked balanced only when the weight is inside the outline of the grounded feet.
@@ -16,3 +18,23 @@
 5. Feet that slide against each other on the ground are flagged, however many rows the slide takes.
 6. Copying a leg changes that leg and no other.
 7. My work isn't lost: it's saved, or I'm told that it wasn't.
+
+## Other rules
+- Every number is whole. Angles are from -180° to 180°, lengths are up to 10 m, and a row takes from
+  1 ms to an hour. Weights, speeds and motor steps go up to a million.
+- Between two rows, every joint turns at a steady speed. That's checked at each hundredth of the way.
+- The robot rests on its lowest foot, knee or hip. A foot within the ground tolerance of that height,
+  which is 2 mm at first, is grounded.
+- The center of weight combines the body's weight with each leg's, which is counted at its knee.
+- A weight that's exactly on the outline tips. One that's less than 5 mm inside is shown in yellow as
+  barely balanced, and doesn't count as trouble.
+- The fewest feet that explain a slide are blamed for it. If there's a tie, all of those are.
+- An angle that's typed or nudged past a limit is refused. One that gets there by a copy or a
+  narrowed limit is kept and flagged, and can be moved back toward its limits.
+- A position is the nearest step within the limits. If they're so close that no step is between
+  them, the export is refused.
+- An export never replaces the walk's own file.
+- Moving on from a cell enters what was typed there. Ctrl-C and signals drop it.
+- A file that can't be read as a plan is left alone, and the program exits with 1.
+- If another program changes the file, it isn't overwritten. A failed save stays on the screen and is
+  tried again. If it still fails at the end, the plan is printed and the program exits with 1.
