@@ -1,15 +1,5 @@
 # Notes
 
-## Open questions
-- **What is a leg?** The spec doesn't say. Each has the usual three joints: a hip that swings it
-  sideways, a lift that raises the thigh, and a knee.
-- **What is a motor position?** A straight-line function of the angle, which the user gives for each
-  motor. The default suits a hobby servo's pulse in microseconds.
-- **Should a walk that tips, drags or is too fast be exported?** It is, with a warning, since he may
-  want to try it on a stand. Only a joint's limits can stop an export.
-- **When does a foot drag?** When it and another grounded foot change their spacing by more than the
-  slip tolerance, which is 5 mm at first, counted from when both were down.
-
 ## Rules that must always hold
 1. A pose is marked balanced only when the weight is inside the outline of the grounded feet.
 2. If the robot tips halfway between two rows, I'm told, even though both rows are balanced.
@@ -20,6 +10,13 @@
 7. My work isn't lost: it's saved, or I'm told that it wasn't.
 
 ## Other rules
+- A leg has three joints: a hip that swings it sideways, a lift that raises the thigh, and a knee.
+- A motor position is a straight-line function of the angle, which the user gives for each motor.
+  The default suits a hobby servo's pulse in microseconds.
+- A walk that tips, drags or is too fast is exported with a warning, since he may want to try it on
+  a stand. Only a joint's limits can stop an export.
+- A foot drags when it and another grounded foot change their spacing by more than the slip
+  tolerance, which is 5 mm at first, counted from when both were down.
 - Every number is whole. Angles are from -180° to 180°, lengths are up to 10 m, and a row takes from
   1 ms to an hour. Weights, speeds and motor steps go up to a million.
 - Between two rows, every joint turns at a steady speed. That's checked at each hundredth of the way.
