@@ -147,6 +147,20 @@ test "e exports the motor positions, with a number that's still being typed" wit
   })
 }
 
+test "a motor position with a comma is refused, and nothing is exported or saved" with scenarios {
+  on_machine(() => {
+    program = start()
+    press(program, "\t" + "\x1b[B".repeat(10) + "1,500e", `"1,500": a whole number is needed`)
+    expect screen(program).contains("hip motor at 0°        1500 1500")
+    expect read_file("motors.csv") is none
+
+    press(program, "e", "Exported 4 rows")
+    csv = read_file("motors.csv") else panic("it wasn't written")
+    expect csv.lines()[1].starts_with("200,1378,")
+    expect finish(program) == 0 and read_file("walk.json") is none
+  })
+}
+
 test "a walk with trouble is exported with a warning" with scenarios {
   on_machine(() => {
     press(start(), "45e", "but this walk still has trouble")

@@ -6,6 +6,8 @@ const up = "\x1b[A"
 const down = "\x1b[B"
 const right = "\x1b[C"
 const end = "\x1b[F"
+const backspace = "\x7f"
+const escape = "\x1b"
 
 fn frame_after(edit app: App, keys: Str, size: (Int, Int) = (80, 24)) -> tui.Frame {
   var session = ui.Session.new(size)
@@ -183,6 +185,33 @@ test "a value that one leg can't take is given to none" {
 
 test "rows can't be changed from the robot's screen" {
   expect plan_after("\t" + each("d", "n", "h", "c\r")) == Plan.sample()
+}
+
+test "a length with a point is refused, for one leg or for all" {
+  keys = "\t" + down + "62.5" + each("\r", "a")
+  expect plan_after(keys) == Plan.sample()
+  expect screen_after(keys).contains(`Can't take "62.5": a whole number is needed`)
+  expect screen_after(keys + "u").contains("There's nothing to undo.")
+}
+
+test "a point shows with what's being typed, and Backspace takes it away" {
+  typing = screen_after("-12.5")
+  expect typing.contains("-12.5_") and typing.contains("Row 1")
+
+  refused = "-12.5" + right
+  expect screen_after(refused).contains("a whole number is needed")
+  expect selected_after(refused) == "-11" and plan_after(refused) == Plan.sample()
+  expect selected_after(refused + "-12.5" + backspace + backspace + "\r") == "-12"
+}
+
+test "a point or a comma steps only while nothing is typed" {
+  expect screen_after(".").contains("5% of the way from row 1 to 2")
+  keys = ".7." + each(Text(escape), backspace + backspace) + ",,"
+  expect screen_after(keys).contains("95% of the way from row 4 to 1")
+  expect plan_after(keys) == Plan.sample()
+
+  expect screen_after("-.,").contains("-.,_") and screen_after("-.,").contains("Row 1")
+  expect screen_after(".5").contains("5% of the way") and selected_after(".5\r") == "5"
 }
 
 test "the help fits a small terminal, and keeps keys from the table" {
