@@ -287,3 +287,48 @@ test "a weight that's only just inside is pointed out, and one on the outline ti
   plan.robot.weight_x = weight_x
   expect screen_after("", plan).contains(expected)
 }
+
+// A cell of either screen, by the keys that reach it.
+type Cell { is_robot: Bool, downs: Downs, rights: Rights }
+type Downs = Int where 0 <= it <= 26
+type Rights = Int where 0 <= it <= 18
+
+fn app_at(cell: Cell) -> App {
+  var app = App.new(Plan.sample())
+  if cell.is_robot { app.run(:switch_screen) }
+  app.run(:move(:first))
+  for _ in 0..cell.downs { app.run(:move(:down)) }
+  for _ in 0..cell.rights { app.run(:move(:right)) }
+  app
+}
+
+const first_chars = "0123456789-"
+const later_chars = "0123456789-.,"
+
+fn pick(chars: Str, choice: u8) -> Char { chars.char_list()[choice % chars.char_count()] }
+
+test "in any cell, what's typed is stored as it was typed, or is refused and nothing changes" (
+  cell: Cell,
+  first: u8,
+  later: List<u8>,
+) {
+  var app = app_at(cell), text = "{pick(first_chars, first)}"
+  for choice in later.first_items(5) { text.push_char(pick(later_chars, choice)) }
+  cursor = copy app.cursor
+
+  expect frame_after(edit app, text).text().contains("{text}_")
+  expect app.sheet.plan == Plan.sample() and app.cursor == cursor
+
+  entered = frame_after(edit app, "\r")
+  expect app.typed == "" and app.cursor == cursor
+  notice = copy app.notice else {
+    expect text.to_int() is some(number) and ui.highlighted_text(entered).trim() == "{number}"
+    return
+  }
+
+  expect notice.is_warning and app.sheet.plan == Plan.sample()
+  expect frame_after(edit app, "u").text().contains("There's nothing to undo.")
+  if text.has('.') or text.has(',') {
+    expect notice.text.contains(text) and notice.text.contains("a whole number is needed")
+  }
+}
