@@ -8,6 +8,8 @@
 5. Feet that slide against each other on the ground are flagged, however many rows the slide takes.
 6. Copying a leg changes that leg and no other.
 7. My work isn't lost: it's saved, or I'm told that it wasn't.
+8. A number that I type is stored just as I typed it, or I'm told that it was refused and nothing
+   changes.
 
 ## Other rules
 - A leg has three joints: a hip that swings it sideways, a lift that raises the thigh, and a knee.

@@ -37,7 +37,7 @@ fn App.exchange(edit self, version: Version) -> Frozen<Version> {
 fn App.enter_typed(edit self) {
   typed = replace(edit @typed, "")
   if typed.is_empty() { return }
-  @set_selected(typed.to_int() else fail Refused { reason: "Can't read {typed} as a number." })
+  @set_selected(entry.whole_number(typed))
 }
 
 fn App.selected_value(self) -> Int {

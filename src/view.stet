@@ -47,13 +47,13 @@ pub fn show(edit app: App) {
 
   ui.on_event(event => {
     :key(key, :plain) = event else return false
-    app.run(command_for(key) else return false)
+    app.run(command_for(key, is_typing: not app.typed.is_empty()) else return false)
     if app.is_done { ui.quit() }
     true
   })
 }
 
-fn command_for(key: Key) -> Command? {
+fn command_for(key: Key, is_typing: Bool) -> Command? {
   match key {
     :up => :move(:up)
     :down => :move(:down)
@@ -64,6 +64,8 @@ fn command_for(key: Key) -> Command? {
     :home => :move(:first)
     :end => :move(:last)
     :tab => :switch_screen
+    // These join a number that's begun, so that it's refused whole and isn't split in two.
+    :char(char) if is_typing and char is '.' | ',' => :type_char(char)
     :char('.') => :step_forward
     :char(',') => :step_back
     :char(' ') => :play
