@@ -117,6 +117,12 @@ test "space plays the walk until another key is pressed" {
   expect app.cursor.row == 1 and app.cursor.percent == 15
 }
 
+test "space doesn't play if the number that it enters is refused" {
+  var app = App.new(Plan.sample()), session = ui.Session.new((80, 24))
+  press(edit session, edit app, each("99 ", "12.5 "), 3)
+  expect app.notice?.is_warning == true and app.cursor.percent == 0
+}
+
 test "typing shows in the cell, and the keys edit the table" {
   expect selected_after("-3") == "-3" and selected_after("30\r]]\{") == "22"
   expect screen_after("99\r").contains("99 is outside -45 to 45.")
