@@ -338,3 +338,11 @@ test "in any cell, what's typed is stored as it was typed, or is refused and not
     expect notice.text.contains(text) and notice.text.contains("a whole number is needed")
   }
 }
+
+test "the key that tries to enter a refused number does nothing but say so" {
+  key = each(all_keys.filter(key => key != backspace and not later_chars.contains(key)) + ["q"])
+  var app = app_at(Cell { is_robot: each(false, true), downs: 1, rights: 1 }), expected = copy app
+  _ = frame_after(edit app, each("99999", "-", "2.5") + key)
+  expected.warn(app.notice?.text else panic("it wasn't refused"))
+  expect app == expected
+}
