@@ -34,6 +34,8 @@
   them, the export is refused.
 - An export never replaces the walk's own file.
 - Moving on from a cell enters what was typed there. Ctrl-C and signals drop it.
+- When a number is refused, the message repeats it, the cell keeps its value, what was typed is
+  dropped, there's nothing new to undo, and the key that tried to enter it does nothing else.
 - A file that can't be read as a plan is left alone, and the program exits with 1.
 - If another program changes the file, it isn't overwritten. A failed save stays on the screen and is
   tried again. If it still fails at the end, the plan is printed and the program exits with 1.

@@ -89,7 +89,10 @@ pub fn App.stance(self) -> Stance {
 pub fn App.run(edit self, command: Command) {
   @is_playing = command is :play and not @is_playing
   @notice = none
-  @obey(command) catch refused { @warn(refused.reason) }
+  @obey(command) catch refused {
+    @is_playing = false
+    @warn(refused.reason)
+  }
 }
 
 fn App.obey(edit self, command: Command) {
