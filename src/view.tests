@@ -220,6 +220,13 @@ test "a point or a comma steps only while nothing is typed" {
   expect screen_after(".5").contains("5% of the way") and selected_after(".5\r") == "5"
 }
 
+test "a stray key in a number gets it refused, and is ignored while nothing is typed" {
+  text = each("1/2", "6;5", "2+3", "6·5")
+  expect plan_after(text + "\r") == Plan.sample()
+  expect screen_after(text + "\r").contains("Can't read {text} as a number.")
+  expect selected_after("+5\r") == "5" and selected_after("1x" + backspace + "2\r") == "12"
+}
+
 test "the help fits a small terminal, and keeps keys from the table" {
   expect screen_after("?").contains("arrows") and screen_after("?").contains("shin pointing down.")
   expect plan_after("?d]") == Plan.sample()
