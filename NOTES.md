@@ -1,5 +1,10 @@
 # Notes
 
+## Open questions
+- **Should Space be part of a number too, as in `1 500`?** It's a command, so it enters the 1 and
+  plays the walk, and 500 is then a number of its own. `1e3` likewise enters 1, exports, and begins 3.
+  Rule 8 is taken to mean what's typed up to a command's key.
+
 ## Rules that must always hold
 1. A pose is marked balanced only when the weight is inside the outline of the grounded feet.
 2. If the robot tips halfway between two rows, I'm told, even though both rows are balanced.

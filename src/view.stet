@@ -64,13 +64,10 @@ fn command_for(key: Key, is_typing: Bool) -> Command? {
     :home => :move(:first)
     :end => :move(:last)
     :tab => :switch_screen
-    // These join a number that's begun, so that it's refused whole and isn't split in two.
-    :char(char) if is_typing and char is '.' | ',' => :type_char(char)
-    :char('.') => :step_forward
-    :char(',') => :step_back
+    :char('.') if not is_typing => :step_forward
+    :char(',') if not is_typing => :step_back
     :char(' ') => :play
     :char('t') => :next_trouble
-    :char(char) if char is '0'..='9' | '-' => :type_char(char)
     :backspace => :erase
     :escape => :cancel
     :enter => :enter
@@ -88,6 +85,8 @@ fn command_for(key: Key, is_typing: Bool) -> Command? {
     :char('e') => :export
     :char('?') => :help
     :char('q') => :quit
+    // Any other character joins a number that's begun. Left out, it would make that another number.
+    :char(char) if is_typing or char is '0'..='9' | '-' => :type_char(char)
     else => none
   }
 }
