@@ -32,6 +32,11 @@ test "the distance is to the nearest side or corner" {
   expect distance_to_outline([], at(0, 0)) is none
 }
 
+test "a foot that's inside the outline isn't part of it" {
+  expect distance_to_outline(square() + [at(1, 0)], at(0, 0)) == 10.0
+  expect distance_to_outline(square() + [at(1, 0)], at(1, 0)) == 9.0
+}
+
 type Near = Int where -3 <= it <= 3
 
 test "the outline that's drawn agrees with the verdict" (places: List<(Near, Near)>) {

@@ -301,6 +301,39 @@ test "a weight that's only just inside is pointed out, and one on the outline ti
   expect screen_after("", plan).contains(expected)
 }
 
+// These keys tuck the left middle foot in, so that it's down but inside the outline of the others.
+const tuck_in = right.repeat(4) + "-20" + right + "-20\r"
+
+fn center_at(forward: Int, left: Int) -> Text { "\t" + up.repeat(4) + "{forward}{down}{left}\t" }
+
+// The style that the first `text` on the screen is drawn in.
+fn style_of(frame: tui.Frame, text: Str) -> tui.Style? {
+  frame.runs().flat_map(line => line).first_where(run => run.text.contains(text))?.style
+}
+
+test "the margin is to the outline and not to a foot inside it, in a row and between rows" {
+  screen = screen_after(tuck_in)
+  expect screen.contains("  14  -20  -20│ -14    0   -6│●●● ●●● ok 98")
+  expect screen.contains("Balanced: the weight is 97.9 mm inside.")
+  expect screen_after(tuck_in + ".").contains("Balanced: the weight is 98.1 mm inside.")
+}
+
+test "a weight that's over a foot inside the outline isn't barely balanced" {
+  var app = App.new(Plan.sample())
+  frame = frame_after(edit app, tuck_in + center_at(-10, 110))
+  expect frame.text().lines()[3].contains("ok 35") and style_of(frame, "ok 35") == styles.good
+  expect style_of(frame, "Balanced: the weight is 35.3 mm inside.") == styles.good
+}
+
+test "with a foot tucked in, a weight near the outline is still pointed out" {
+  (left, expected, style) = each(
+    (162, "Barely balanced: only 2.8 mm inside.", styles.caution),
+    (180, "Tips: the weight is 8.5 mm outside.", styles.bad),
+  )
+  var app = App.new(Plan.sample())
+  expect style_of(frame_after(edit app, tuck_in + center_at(0, left)), expected) == style
+}
+
 // A cell of either screen, by the keys that reach it.
 type Cell { is_robot: Bool, downs: Downs, rights: Rights }
 type Downs = Int where 0 <= it <= 26
