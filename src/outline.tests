@@ -1,3 +1,5 @@
+import ./outline_model
+
 fn at(x: Coordinate, y: Coordinate) -> Point { Point { x, y } }
 fn square() -> List<Point> { [at(10, 10), at(-10, -10), at(-10, 10), at(10, -10)] }
 
@@ -44,4 +46,27 @@ test "the outline that's drawn agrees with the verdict" (places: List<(Near, Nea
   drawn = sides(feet)
   expect surrounds(feet, at(0, 0))
     == (not drawn.is_empty() and drawn.all(((from, to)) => turn(from, to, at(0, 0)) > 0))
+}
+
+fn agrees_with_model(feet: [Point], weight: Point) -> Bool {
+  match (distance_to_outline(feet, weight), outline_model.shortest_distance(feet, weight)) {
+    (some(found), some(shortest)) => (found - shortest).abs() < 0.001
+    (none, none) => true
+    else => false
+  }
+}
+
+test "the distance is the shortest to the outline, for any feet" (
+  feet: List<Point>,
+  weight: Point,
+) {
+  expect agrees_with_model(feet.first_items(6), weight)
+}
+
+// On a small grid, feet often coincide, line up, or stand inside the others.
+test "the distance is the shortest to the outline, for crowded feet" (places: List<(Near, Near)>) {
+  feet = places.first_items(6).map(((x, y)) => at(x, y))
+  for x in -4..=4 {
+    for y in -4..=4 { expect agrees_with_model(feet, at(x, y)) }
+  }
 }

@@ -1,6 +1,8 @@
 // A Session runs the view with no terminal.
+import ./outline_model
 import ./plan { Plan }
-import ./robot
+import ./review
+import ./robot { Leg }
 
 const up = "\x1b[A"
 const down = "\x1b[B"
@@ -332,6 +334,59 @@ test "with a foot tucked in, a weight near the outline is still pointed out" {
   )
   var app = App.new(Plan.sample())
   expect style_of(frame_after(edit app, tuck_in + center_at(0, left)), expected) == style
+}
+
+// The number that comes between two texts on the screen.
+fn number_between(screen: Str, before: Str, after: Str) -> F64 {
+  rest = screen.cut_text(before).1 else panic("{before} isn't shown")
+  rest.cut_text(after).0.to_float() else panic("no number follows {before}")
+}
+
+type Bend = Int where -60 <= it <= 60
+type Shift = Int where -50 <= it <= 50
+type Steps = Int where 0 <= it <= 19
+
+test "every distance that's shown is to the outline, and the warning goes by it" (
+  knees: [Bend; 6],
+  near: Leg,
+  shift: (Shift, Shift),
+  steps: Steps,
+) {
+  var plan = Plan.sample()
+  for leg, knee in knees { plan.rows[0].angles[leg] = [0, 0, knee] }
+  plan.robot.ground_tolerance = each(2, 50)
+
+  // The weight is put near a foot, which may be on the outline, inside it or in the air.
+  foot = review.stance_during(plan, 0, 0).leg(near).foot
+  (plan.robot.weight_x, plan.robot.weight_y) = (foot.x / 1000 + shift.0, foot.y / 1000 + shift.1)
+  for edit limb in plan.robot.limbs { limb.grams = 0 }
+
+  var app = App.new(plan)
+  for keys in [Text(""), ".".repeat(steps)] {
+    frame = frame_after(edit app, keys)
+    (screen, stance) = (frame.text(), app.stance())
+    shortest = outline_model.shortest_distance(stance.grounded_feet(), stance.weight) else {
+      expect screen.contains("Tips: no foot is on the ground.")
+      continue
+    }
+
+    millimeters = shortest / 1000.0
+    (words, style) = if not stance.is_balanced() {
+      ("Tips: the weight is ", styles.bad)
+    } else if millimeters < 5.0 {
+      ("Barely balanced: only ", styles.caution)
+    } else {
+      ("Balanced: the weight is ", styles.good)
+    }
+
+    is_on_outline = screen.contains("right on the outline")
+    shown = if is_on_outline { 0.0 } else { number_between(screen, words, " mm") }
+    expect (shown - millimeters).abs() < 0.0501 and style_of(frame, words) == style
+    if keys.is_empty() and stance.is_balanced() {
+      expect (number_between(screen, " ok ", " ") - millimeters).abs() < 0.5001
+      expect style_of(frame, " ok ") == style
+    }
+  }
 }
 
 // A cell of either screen, by the keys that reach it.
