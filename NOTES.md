@@ -15,6 +15,7 @@
 7. My work isn't lost: it's saved, or I'm told that it wasn't.
 8. A number that I type is stored just as I typed it, or I'm told that it was refused and nothing
    changes.
+9. A distance that's shown for the weight is its distance to the outline of the grounded feet.
 
 ## Other rules
 - A leg has three joints: a hip that swings it sideways, a lift that raises the thigh, and a knee.
@@ -32,6 +33,8 @@
 - The center of weight combines the body's weight with each leg's, which is counted at its knee.
 - A weight that's exactly on the outline tips. One that's less than 5 mm inside is shown in yellow as
   barely balanced, and doesn't count as trouble.
+- The distance that's shown is the shortest one to the outline. With one foot down, or with all of
+  the grounded feet in a line, the outline is that point or that stretch of line.
 - The fewest feet that explain a slide are blamed for it. If there's a tie, all of those are.
 - An angle that's typed or nudged past a limit is refused. One that gets there by a copy or a
   narrowed limit is kept and flagged, and can be moved back toward its limits.

@@ -56,9 +56,10 @@ pub fn sides(feet: [Point]) -> List<(Point, Point)> {
 
 // How far the weight is from the outline, on either side of it. It's none if there are no feet.
 pub fn distance_to_outline(feet: [Point], weight: Point) -> F64? {
-  to_feet = feet.map(foot => distance(foot, weight))
   to_sides = sides(feet).map(((from, to)) => distance_to_side(from, to, weight))
-  (to_feet + to_sides).min_by(length => length)
+
+  // If there are no sides, all of the feet are in one place, and that's the outline.
+  to_sides.min_by(length => length) else distance(try feet.first(), weight)
 }
 
 fn distance_to_side(from: Point, to: Point, point: Point) -> F64 {

@@ -336,10 +336,9 @@ test "with a foot tucked in, a weight near the outline is still pointed out" {
   expect style_of(frame_after(edit app, tuck_in + center_at(0, left)), expected) == style
 }
 
-// The number that comes between two texts on the screen.
-fn number_between(screen: Str, before: Str, after: Str) -> F64 {
+fn number_after(screen: Str, before: Str) -> F64 {
   rest = screen.cut_text(before).1 else panic("{before} isn't shown")
-  rest.cut_text(after).0.to_float() else panic("no number follows {before}")
+  rest.words().first()?.to_float() else panic("no number follows {before}")
 }
 
 type Bend = Int where -60 <= it <= 60
@@ -365,10 +364,8 @@ test "every distance that's shown is to the outline, and the warning goes by it"
   for keys in [Text(""), ".".repeat(steps)] {
     frame = frame_after(edit app, keys)
     (screen, stance) = (frame.text(), app.stance())
-    shortest = outline_model.shortest_distance(stance.grounded_feet(), stance.weight) else {
-      expect screen.contains("Tips: no foot is on the ground.")
-      continue
-    }
+    shortest = outline_model.shortest_distance(stance.grounded_feet(), stance.weight)
+      else panic("some foot is always down in these poses")
 
     millimeters = shortest / 1000.0
     (words, style) = if not stance.is_balanced() {
@@ -380,10 +377,10 @@ test "every distance that's shown is to the outline, and the warning goes by it"
     }
 
     is_on_outline = screen.contains("right on the outline")
-    shown = if is_on_outline { 0.0 } else { number_between(screen, words, " mm") }
+    shown = if is_on_outline { 0.0 } else { number_after(screen, words) }
     expect (shown - millimeters).abs() < 0.0501 and style_of(frame, words) == style
     if keys.is_empty() and stance.is_balanced() {
-      expect (number_between(screen, " ok ", " ") - millimeters).abs() < 0.5001
+      expect (number_after(screen, " ok ") - millimeters).abs() < 0.5001
       expect style_of(frame, " ok ") == style
     }
   }
