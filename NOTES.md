@@ -2,8 +2,8 @@
 
 ## Open questions
 - **Should Space be part of a number too, as in `1 500`?** It's a command, so it enters the 1 and
-  plays the walk, and 500 is then a number of its own. `1e3` likewise enters 1, exports, and begins 3.
-  Rule 8 is taken to mean what's typed up to a command's key.
+  plays the walk, and 500 is then a number of its own. `1e3` likewise enters 1, exports, and begins
+  a 3. Rule 8 is taken to mean what's typed up to a command's key.
 
 ## Rules that must always hold
 1. A pose is marked balanced only when the weight is inside the outline of the grounded feet.
@@ -42,8 +42,11 @@
   them, the export is refused.
 - An export never replaces the walk's own file.
 - Moving on from a cell enters what was typed there. Ctrl-C and signals drop it.
-- When a number is refused, the message repeats it, the cell keeps its value, what was typed is
-  dropped, there's nothing new to undo, and the key that tried to enter it does nothing else.
+- When a number is refused, the cell keeps its value, what was typed is dropped, there's nothing new
+  to undo, and the key that tried to enter it does nothing else. If it has a point or a comma, the
+  message repeats it and asks for a whole number.
+- `a` enters what was typed in its own cell first. If another leg can't take that value, it stays
+  in that cell, and no other leg changes.
 - A file that can't be read as a plan is left alone, and the program exits with 1.
 - If another program changes the file, it isn't overwritten. A failed save stays on the screen and is
   tried again. If it still fails at the end, the plan is printed and the program exits with 1.
