@@ -1,17 +1,17 @@
 // Finds the feet that drag. The body may glide and turn over its grounded feet as it likes, but
 // feet that grip stay the same distance apart. So a foot drags when that spacing changes.
-import ./outline
-import ./robot { Leg }
+import ./outline { Point }
+import ./robot { Leg, Length }
 import ./stance { Stance }
 
 // The narrowest and widest that two feet have been apart since they last landed or slid.
-type Grip { narrowest: F64, widest: F64 }
+type Grip { narrowest: Int, widest: Int }
 
 // Follows each pair of feet through a walk. `tolerance` is in micrometers.
-pub type Tracker { tolerance: F64, grips: [[Grip?; 6]; 6], slid: List<(Leg, Leg)> }
+pub type Tracker { tolerance: Size, grips: [[Grip?; 6]; 6], slid: List<(Leg, Leg)> }
 
-pub fn Tracker.new(tolerance_mm: Int) -> Tracker {
-  Tracker { tolerance: F64(tolerance_mm) * 1000.0, grips: [[none; 6]; 6], slid: [] }
+pub fn Tracker.new(tolerance_mm: Length) -> Tracker {
+  Tracker { tolerance: tolerance_mm * 1000, grips: [[none; 6]; 6], slid: [] }
 }
 
 // Call this with each moment of the walk in turn.
@@ -29,7 +29,7 @@ fn Tracker.follow_pair(edit self, stance: Stance, first: Leg, second: Leg) {
     return
   }
 
-  spacing = outline.distance(a.foot, b.foot)
+  spacing = whole_distance(a.foot, b.foot)
   grip = slot else Grip { narrowest: spacing, widest: spacing }
   if spacing > grip.narrowest + @tolerance or spacing < grip.widest - @tolerance {
     @slid.push_unique((first, second))
@@ -40,6 +40,12 @@ fn Tracker.follow_pair(edit self, stance: Stance, first: Leg, second: Leg) {
     narrowest: grip.narrowest.clamp(spacing - @tolerance, spacing),
     widest: grip.widest.clamp(spacing, spacing + @tolerance),
   }
+}
+
+// In whole micrometers. In floating point, adding the tolerance to a spacing and taking it off
+// again can change it, and then feet that are standing still seem to slide.
+fn whole_distance(a: Point, b: Point) -> Int {
+  ((b.x - a.x) * (b.x - a.x) + (b.y - a.y) * (b.y - a.y)).isqrt()
 }
 
 // Returns the feet that have dragged since the last call. Those are the fewest feet that explain

@@ -40,7 +40,7 @@ pub fn surrounds(feet: [Point], weight: Point) -> Bool {
     and feet.all(foot => foot == weight or feet.any(next => turn(weight, foot, next) > 0))
 }
 
-pub fn distance(a: Point, b: Point) -> F64 { F64(b.x - a.x).hypot(F64(b.y - a.y)) }
+fn distance(a: Point, b: Point) -> F64 { F64(b.x - a.x).hypot(F64(b.y - a.y)) }
 
 // The sides of the outline, in no order. Where feet are in a line, the sides overlap.
 pub fn sides(feet: [Point]) -> List<(Point, Point)> {

@@ -111,3 +111,9 @@ test "it doesn't matter which row of the cycle is written first" (legs: List<(Le
       and row.too_fast == was.too_fast
   }
 }
+
+test "feet that have slid don't go on dragging while the robot holds still" {
+  // With spacings in floating point, rounding blamed two feet at -27 and 27 degrees.
+  swung = with_hip(:left_middle, each(-45, -27, 27, 45))
+  expect review_of([standing(), swung, swung]).map(row => row.drags()) == [true, false, true]
+}
