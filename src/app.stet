@@ -5,8 +5,8 @@ import ./copy_form { CopyForm }
 import ./entry { Refused }
 import ./export
 import ./measures { Measure }
+import ./motion { Percent }
 import ./plan { LegCopy, Plan, max_ms }
-import ./review { Percent }
 import ./robot { Joint, Leg }
 import ./sheet { Sheet }
 import ./stance { Stance }
@@ -82,7 +82,7 @@ pub fn App.new(take plan: Plan) -> App { App { sheet: Frozen.of(Sheet.new(plan))
 
 // What the overhead view shows.
 pub fn App.stance(self) -> Stance {
-  review.stance_during(@sheet.plan, @cursor.row, @cursor.percent)
+  motion.stance_during(@sheet.plan, @cursor.row, @cursor.percent)
 }
 
 // Any command stops the playback. One that's refused says why.

@@ -1,9 +1,9 @@
+import ./motion
 import ./plan { Plan }
-import ./review
 
 fn picture(plan: Plan, row: Size, size: (Int, Int)) -> List<Text> {
   var frame = Frame.new(size)
-  draw(edit frame, review.stance_during(plan, row, 0), [])
+  draw(edit frame, motion.stance_during(plan, row, 0), [])
   frame.text().lines().map(line => Text(line))
 }
 

@@ -1,11 +1,9 @@
 // What's wrong with each row, and with the move from it to the next.
 import ./drag
+import ./motion { Percent, next_row, stance_during }
 import ./plan { Plan, Row }
 import ./robot { Joint, Leg, per_joint, per_leg }
 import ./stance { Stance, is_over_its_feet }
-
-// How far a move has got, from 0 at its own row to 100 at the next.
-pub type Percent = Int where 0 <= it <= 100
 
 // A flag for each joint of each leg.
 pub type JointFlags = [[Bool; 3]; 6]
@@ -43,6 +41,8 @@ pub fn review(plan: Plan) -> List<Review> {
       == any percent in 0..100 { not stance_during(plan, at, percent).is_balanced() }
   }
 
+  claim every at in 0..plan.rows.size { is_first_tip(result[at].tips_at, plan, at) }
+
   dragging = dragging_feet(plan)
   List.filled_by(plan.rows.size, at => review_row(plan, at, dragging[at]))
 }
@@ -62,12 +62,8 @@ fn review_row(plan: Plan, at: Size, dragging: [Leg]) -> Review {
   claim result.is_balanced == is_over_its_feet(result.stance)
   claim result.tips()
     == any percent in 0..100 { not stance_during(plan, at, percent).is_balanced() }
-  claim flags_speed(
-    result.too_fast,
-    plan,
-    plan.rows[at],
-    plan.rows[if at + 1 == plan.rows.size { 0 } else { at + 1 }],
-  )
+  claim is_first_tip(result.tips_at, plan, at)
+  claim flags_speed(result.too_fast, plan, plan.rows[at], plan.rows[next_row(plan, at)])
 
   stance = stance_during(plan, at, 0)
   row = plan.rows[at]
@@ -96,14 +92,16 @@ inline fn flag_joints(is_flagged: fn(Size, Size) -> Bool) -> JointFlags {
   per_leg(leg => per_joint(joint => is_flagged(leg, joint)))
 }
 
-fn first_tip(plan: Plan, at: Size) -> Percent? {
-  claim if result is some(percent) {
-    1 <= percent < 100 and not stance_during(plan, at, percent).is_balanced()
-  }
+spec fn is_first_tip(tips_at: Percent?, plan: Plan, at: Int) -> Bool {
+  (every percent in 1..(tips_at else 100) { stance_during(plan, at, percent).is_balanced() })
+    and if tips_at is some(percent) {
+      1 <= percent < 100 and not stance_during(plan, at, percent).is_balanced()
+    }
+}
 
-  claim if result is none {
-    every percent in 1..100 { stance_during(plan, at, percent).is_balanced() }
-  }
+fn first_tip(plan: Plan, at: Size) -> Percent? {
+  require at < plan.rows.size
+  claim is_first_tip(result, plan, at)
 
   for percent in 1..100 {
     if not stance_during(plan, at, percent).is_balanced() { return percent }
@@ -127,14 +125,6 @@ fn dragging_feet(plan: Plan) -> List<List<Leg>> {
   }
 
   found
-}
-
-// Every joint turns at a steady speed from one row to the next.
-pub fn stance_during(plan: Plan, at: Size, percent: Percent) -> Stance {
-  (from, to) = (plan.rows[at].angles, plan.row_after(at).angles)
-  Stance.new(plan.robot, per_leg(leg => per_joint(joint => {
-    F64(from[leg][joint] * (100 - percent) + to[leg][joint] * percent) / 100.0
-  })))
 }
 
 pub fn Review.tips(self) -> Bool { not @is_balanced or @tips_at is not none }

@@ -1,7 +1,7 @@
 // A Session runs the view with no terminal.
+import ./motion
 import ./outline_model
 import ./plan { Plan }
-import ./review
 import ./robot { Leg }
 
 const up = "\x1b[A"
@@ -356,7 +356,7 @@ test "every distance that's shown is to the outline, and the warning goes by it"
   plan.robot.ground_tolerance = each(2, 50)
 
   // The weight is put near a foot, which may be on the outline, inside it or in the air.
-  foot = review.stance_during(plan, 0, 0).leg(near).foot
+  foot = motion.stance_during(plan, 0, 0).leg(near).foot
   (plan.robot.weight_x, plan.robot.weight_y) = (foot.x / 1000 + shift.0, foot.y / 1000 + shift.1)
   for edit limb in plan.robot.limbs { limb.grams = 0 }
 
