@@ -13,9 +13,26 @@ pub type Stance { pub readonly legs: [PlacedLeg; 6], pub readonly weight: Point 
 // A point on a leg. `z` is its height above the hips.
 type Spot { point: Point, z: Coordinate }
 
-// The body is level, and rests on whatever is lowest: usually a foot, but maybe a knee or itself.
+// Each leg's knee and foot.
+type Spots = [(Spot, Spot); 6]
+
 pub fn Stance.new(robot: Robot, degrees: [LegDegrees; 6]) -> Stance {
-  spots = per_leg(i => knee_and_foot(robot.limbs[i], degrees[i]))
+  set_down(robot, per_leg(i => knee_and_foot(robot.limbs[i], degrees[i])))
+}
+
+// The body is level, and rests on whatever is lowest: usually a foot, but maybe a knee or itself.
+fn set_down(robot: Robot, spots: Spots) -> Stance {
+  claim every i in 0..6 {
+    (leg, (knee, foot)) = (result.legs[i], spots[i])
+    leg.knee == knee.point and leg.foot == foot.point and is_lowest(spots, foot.z - leg.height)
+  }
+
+  claim every leg in result.legs {
+    leg.is_grounded == (leg.height <= robot.ground_tolerance * 1000)
+  }
+
+  claim is_center_of_weight(result.weight, robot, result.legs)
+
   var ground = 0
   for (knee, foot) in spots { ground = min(ground, min(knee.z, foot.z)) }
 
@@ -32,6 +49,27 @@ pub fn Stance.new(robot: Robot, degrees: [LegDegrees; 6]) -> Stance {
   })
 
   Stance { legs, weight: center_of_weight(robot, legs) }
+}
+
+// Nothing is below this height, and a hip, a knee or a foot is at it.
+spec fn is_lowest(spots: Spots, z: Int) -> Bool {
+  z <= 0
+    and (every i in 0..6 { z <= spots[i].0.z and z <= spots[i].1.z })
+    and (z == 0 or any i in 0..6 { z == spots[i].0.z or z == spots[i].1.z })
+}
+
+// The robot would balance on a pin that's less than a micrometer from `pin` along each axis.
+spec fn is_center_of_weight(pin: Point, robot: Robot, legs: [PlacedLeg; 6]) -> Bool {
+  var grams: Int = robot.body_grams
+  var forward = grams * (robot.weight_x * 1000 - pin.x)
+  var left = grams * (robot.weight_y * 1000 - pin.y)
+  for i in 0..6 {
+    grams += robot.limbs[i].grams
+    forward += robot.limbs[i].grams * (legs[i].knee.x - pin.x)
+    left += robot.limbs[i].grams * (legs[i].knee.y - pin.y)
+  }
+
+  forward.abs() < grams and left.abs() < grams
 }
 
 // The hip turns counterclockwise seen from above, the lift raises the thigh, and the knee swings
@@ -59,6 +97,8 @@ fn micrometers(millimeters: F64) -> Coordinate {
 }
 
 fn center_of_weight(robot: Robot, legs: [PlacedLeg; 6]) -> Point {
+  claim is_center_of_weight(result, robot, legs)
+
   var grams: Int = robot.body_grams
   var x = grams * robot.weight_x * 1000, y = grams * robot.weight_y * 1000
   for i, limb in robot.limbs {
