@@ -1,21 +1,40 @@
 // Finds the feet that drag. The body may glide and turn over its grounded feet as it likes, but
 // feet that grip stay the same distance apart. So a foot drags when that spacing changes.
+import ./motion { stance_during }
 import ./outline { Point }
+import ./plan { Plan }
 import ./robot { Leg, Length }
 import ./stance { Stance }
+
+// Returns the feet that drag in the move from each row.
+pub fn dragging_feet(plan: Plan) -> List<List<Leg>> {
+  var tracker = Tracker.new(plan.robot.slip_tolerance), found = List<List<Leg>>()
+
+  // A foot that's down in the first row may have landed near the last. So the first lap only
+  // brings the tracker up to date, and the second one counts.
+  for _ in 0..2 {
+    found.clear()
+    for at in 0..plan.rows.size {
+      for percent in 1..=100 { tracker.follow(stance_during(plan, at, percent)) }
+      found.push(tracker.take_dragging())
+    }
+  }
+
+  found
+}
 
 // The narrowest and widest that two feet have been apart since they last landed or slid.
 type Grip { narrowest: Int, widest: Int }
 
 // Follows each pair of feet through a walk. `tolerance` is in micrometers.
-pub type Tracker { tolerance: Size, grips: [[Grip?; 6]; 6], slid: List<(Leg, Leg)> }
+type Tracker { tolerance: Size, grips: [[Grip?; 6]; 6], slid: List<(Leg, Leg)> }
 
-pub fn Tracker.new(tolerance_mm: Length) -> Tracker {
+fn Tracker.new(tolerance_mm: Length) -> Tracker {
   Tracker { tolerance: tolerance_mm * 1000, grips: [[none; 6]; 6], slid: [] }
 }
 
 // Call this with each moment of the walk in turn.
-pub fn Tracker.follow(edit self, stance: Stance) {
+fn Tracker.follow(edit self, stance: Stance) {
   for i, first in Leg.all {
     for second in Leg.all[i + 1..] { @follow_pair(stance, first, second) }
   }
@@ -50,7 +69,7 @@ fn whole_distance(a: Point, b: Point) -> Int {
 
 // Returns the feet that have dragged since the last call. Those are the fewest feet that explain
 // every pair that slid. Where several choices are as few, any of their feet may be the one.
-pub fn Tracker.take_dragging(edit self) -> List<Leg> {
+fn Tracker.take_dragging(edit self) -> List<Leg> {
   slid = replace(edit @slid, [])
   explanations = List
     .filled_by(1 << 6, bits => Leg.all.filter(leg => (bits >> Int(leg)) % 2 == 1))

@@ -43,7 +43,7 @@ pub fn review(plan: Plan) -> List<Review> {
 
   claim every at in 0..plan.rows.size { is_first_tip(result[at].tips_at, plan, at) }
 
-  dragging = dragging_feet(plan)
+  dragging = drag.dragging_feet(plan)
   List.filled_by(plan.rows.size, at => review_row(plan, at, dragging[at]))
 }
 
@@ -108,23 +108,6 @@ fn first_tip(plan: Plan, at: Size) -> Percent? {
   }
 
   none
-}
-
-// Returns the feet that drag in the move from each row.
-fn dragging_feet(plan: Plan) -> List<List<Leg>> {
-  var tracker = drag.Tracker.new(plan.robot.slip_tolerance), found = List<List<Leg>>()
-
-  // A foot that's down in the first row may have landed near the last. So the first lap only
-  // brings the tracker up to date, and the second one counts.
-  for _ in 0..2 {
-    found.clear()
-    for at in 0..plan.rows.size {
-      for percent in 1..=100 { tracker.follow(stance_during(plan, at, percent)) }
-      found.push(tracker.take_dragging())
-    }
-  }
-
-  found
 }
 
 pub fn Review.tips(self) -> Bool { not @is_balanced or @tips_at is not none }
