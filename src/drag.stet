@@ -1,5 +1,6 @@
 // Finds the feet that drag. The body may glide and turn over its grounded feet as it likes, but
 // feet that grip stay the same distance apart. So a foot drags when that spacing changes.
+import ./blame { Pairs }
 import ./motion { stance_during }
 import ./outline { Point }
 import ./plan { Plan }
@@ -27,10 +28,10 @@ pub fn dragging_feet(plan: Plan) -> List<List<Leg>> {
 type Grip { narrowest: Int, widest: Int }
 
 // Follows each pair of feet through a walk. `tolerance` is in micrometers.
-type Tracker { tolerance: Size, grips: [[Grip?; 6]; 6], slid: List<(Leg, Leg)> }
+type Tracker { tolerance: Size, grips: [[Grip?; 6]; 6], slid: Pairs }
 
 fn Tracker.new(tolerance_mm: Length) -> Tracker {
-  Tracker { tolerance: tolerance_mm * 1000, grips: [[none; 6]; 6], slid: [] }
+  Tracker { tolerance: tolerance_mm * 1000, grips: [[none; 6]; 6], slid: [[false; 6]; 6] }
 }
 
 // Call this with each moment of the walk in turn.
@@ -51,7 +52,7 @@ fn Tracker.follow_pair(edit self, stance: Stance, first: Leg, second: Leg) {
   spacing = whole_distance(a.foot, b.foot)
   grip = slot else Grip { narrowest: spacing, widest: spacing }
   if spacing > grip.narrowest + @tolerance or spacing < grip.widest - @tolerance {
-    @slid.push_unique((first, second))
+    @slid[Int(first)][Int(second)] = true
   }
 
   // A slide takes the far end of the range along with it.
@@ -67,13 +68,7 @@ fn whole_distance(a: Point, b: Point) -> Int {
   ((b.x - a.x) * (b.x - a.x) + (b.y - a.y) * (b.y - a.y)).isqrt()
 }
 
-// Returns the feet that have dragged since the last call. Those are the fewest feet that explain
-// every pair that slid. Where several choices are as few, any of their feet may be the one.
+// Returns the feet that have dragged since the last call.
 fn Tracker.take_dragging(edit self) -> List<Leg> {
-  slid = replace(edit @slid, [])
-  explanations = List
-    .filled_by(1 << 6, bits => Leg.all.filter(leg => (bits >> Int(leg)) % 2 == 1))
-    .filter(feet => slid.all(((first, second)) => feet.has(first) or feet.has(second)))
-  fewest = explanations.map(feet => feet.size).min() else panic("all six feet explain anything")
-  Leg.all.filter(leg => explanations.any(feet => feet.size == fewest and feet.has(leg)))
+  blame.fewest_feet(replace(edit @slid, [[false; 6]; 6]))
 }
