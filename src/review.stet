@@ -43,6 +43,8 @@ pub fn review(plan: Plan) -> List<Review> {
 
   claim every at in 0..plan.rows.size { is_first_tip(result[at].tips_at, plan, at) }
 
+  claim every at in 0..plan.rows.size { drag.are_dragging(result[at].dragging, plan, at) }
+
   dragging = drag.dragging_feet(plan)
   List.filled_by(plan.rows.size, at => review_row(plan, at, dragging[at]))
 }
@@ -63,6 +65,7 @@ fn review_row(plan: Plan, at: Size, dragging: [Leg]) -> Review {
   claim result.tips()
     == any percent in 0..100 { not stance_during(plan, at, percent).is_balanced() }
   claim is_first_tip(result.tips_at, plan, at)
+  claim result.dragging == dragging
   claim flags_speed(result.too_fast, plan, plan.rows[at], plan.rows[next_row(plan, at)])
 
   stance = stance_during(plan, at, 0)

@@ -1,0 +1,90 @@
+// Why following every pair of feet for two laps finds just the slides in the walk.
+part of drag
+
+spec fn have_followed(grips: Grips, plan: Plan, now: Int) -> Bool {
+  every a in 0..6, b in 0..6 {
+    if a < b {
+      grip.has_followed(grips[a][b], lap(plan, a, b), plan.robot.slip_tolerance * 1000, now)
+    }
+  }
+}
+
+spec fn is_step(
+  was: Grip?,
+  had_slid: Bool,
+  now: Grip?,
+  has_slid: Bool,
+  here: Spacing?,
+  tolerance: Size,
+) -> Bool {
+  now == grip.follow(was, here, tolerance).0
+    and has_slid == (had_slid or grip.follow(was, here, tolerance).1)
+}
+
+proof fn nothing_is_followed_at_first(grips: Grips, plan: Plan) {
+  require every a in 0..6, b in 0..6 { grips[a][b] is none }
+  claim have_followed(grips, plan, -plan.rows.size * 100)
+
+  prove every a in 0..6, b in 0..6 {
+    grip.has_followed(
+      none,
+      lap(plan, a, b),
+      plan.robot.slip_tolerance * 1000,
+      -plan.rows.size * 100,
+    )
+  } by {
+    grip.nothing_is_followed_at_first(lap(plan, a, b), plan.robot.slip_tolerance * 1000)
+  }
+}
+
+proof fn moment_is_in_move(plan: Plan, a: Int, b: Int, at: Size, done: Int, start: Int) {
+  require 0 <= a < b < 6, at < plan.rows.size, 0 <= done < 100
+  require start == at * 100 or start == (at - plan.rows.size) * 100
+  claim grip.spacing_at(lap(plan, a, b), start + done) == spacing_during(plan, at, done + 1, a, b)
+
+  prove (start + done).floor_mod(plan.rows.size * 100) == at * 100 + done
+  prove lap(plan, a, b)[at * 100 + done] == spacing_during(plan, at, done + 1, a, b)
+}
+
+proof fn one_more_moment(
+  plan: Plan,
+  start: Int,
+  now: Int,
+  stance: Stance,
+  grips: Grips,
+  slid: Pairs,
+  next_grips: Grips,
+  next_slid: Pairs,
+) {
+  require -plan.rows.size * 100 <= start <= now, have_followed(grips, plan, now)
+  require if start >= 0 { are_sliding(slid, plan, start, now) }
+  require every a in 0..6, b in 0..6 {
+    if a < b {
+      is_step(
+        grips[a][b],
+        slid[a][b],
+        next_grips[a][b],
+        next_slid[a][b],
+        grip.spacing_at(lap(plan, a, b), now),
+        plan.robot.slip_tolerance * 1000,
+      )
+    } else {
+      next_slid[a][b] == slid[a][b]
+    }
+  }
+
+  claim have_followed(next_grips, plan, now + 1)
+  claim if start >= 0 { are_sliding(next_slid, plan, start, now + 1) }
+
+  tolerance = plan.robot.slip_tolerance * 1000
+  prove every a in 0..6, b in 0..6 {
+    if a < b {
+      grip.has_followed(next_grips[a][b], lap(plan, a, b), tolerance, now + 1)
+        and if now >= 0 {
+          next_slid[a][b] == (slid[a][b] or grip.is_sliding(lap(plan, a, b), tolerance, now))
+        }
+    }
+  } by {
+    grip.following_finds_slides(grips[a][b], lap(plan, a, b), tolerance, now)
+  }
+}
