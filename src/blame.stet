@@ -27,6 +27,12 @@ pub spec fn is_fair(blamed: [Leg], slid: Pairs) -> Bool {
   }
 }
 
+pub spec fn covers(blamed: [Leg], slid: Pairs) -> Bool {
+  every a: Leg, b: Leg {
+    if slid[Int(a)][Int(b)] { blamed.has(a) or blamed.has(b) }
+  }
+}
+
 spec fn has_slid(leg: Int, slid: Pairs) -> Bool {
   any other in 0..6 { slid[leg][other] or slid[other][leg] }
 }
@@ -35,10 +41,7 @@ pub fn fewest_feet(slid: Pairs) -> List<Leg> {
   claim is_fair(result, slid)
 
   // No slide goes without blame, and a foot that slid against no other is never blamed.
-  claim every a: Leg, b: Leg {
-    if slid[Int(a)][Int(b)] { result.has(a) or result.has(b) }
-  }
-
+  claim covers(result, slid)
   claim every leg in result { has_slid(Int(leg), slid) }
 
   explanations = every_choice().filter(feet => explains(feet, slid))

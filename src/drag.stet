@@ -43,7 +43,29 @@ spec fn are_sliding(slid: Pairs, plan: Plan, from: Int, to: Int) -> Bool {
 pub spec fn are_dragging(feet: [Leg], plan: Plan, at: Int) -> Bool {
   opaque
   any slid: Pairs {
-    are_sliding(slid, plan, at * 100, at * 100 + 100) and blame.is_fair(feet, slid)
+    are_sliding(slid, plan, at * 100, at * 100 + 100)
+      and blame.is_fair(feet, slid)
+      and blame.covers(feet, slid)
+  }
+}
+
+// Both feet are down from one moment to a later one, and their spacing ends up changed by more than
+// the tolerance. That may take any number of rows, and may go round past the last.
+spec fn creeps(plan: Plan, a: Leg, b: Leg, from: Int, to: Int) -> Bool {
+  spacings = lap(plan, Int(a), Int(b))
+  from < to
+    and (every moment in from..=to { grip.spacing_at(spacings, moment) is not none })
+    and grip.spacing_at(spacings, from) is some(start)
+    and grip.spacing_at(spacings, to) is some(end)
+    and (end - start).abs() > plan.robot.slip_tolerance * 1000
+}
+
+// One of the two feet is flagged in some row on the way.
+spec fn is_flagged(found: [List<Leg>], a: Leg, b: Leg, from: Int, to: Int) -> Bool {
+  any moment in from + 1..=to {
+    found.size > 0
+      and found.get(moment.floor_mod(found.size * 100) / 100) is some(feet)
+      and (feet.has(a) or feet.has(b))
   }
 }
 
@@ -51,6 +73,13 @@ pub spec fn are_dragging(feet: [Leg], plan: Plan, at: Int) -> Bool {
 pub fn dragging_feet(plan: Plan) -> List<List<Leg>> {
   claim result.size == plan.rows.size
   claim every at, feet in result { are_dragging(feet, plan, at) }
+
+  // No slide is too slow to be flagged.
+  claim every a: Leg, b: Leg, from: Int, to: Int {
+    if Int(a) < Int(b) and creeps(plan, a, b, from, to) { is_flagged(result, a, b, from, to) }
+  } by {
+    creep_is_flagged(plan, result, a, b, from, to)
+  }
 
   // A foot that's down in the first row may have landed near the last. So the first lap only
   // brings the grips up to date, and the second one counts.

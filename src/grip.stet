@@ -56,3 +56,9 @@ pub fn follow(grip: Grip?, spacing: Spacing?, tolerance: Size) -> (Grip?, Bool) 
 
   (next, here > narrowest + tolerance or here < widest - tolerance)
 }
+
+// Feet whose spacing hasn't changed since the last moment aren't sliding, whatever they did before.
+pub proof fn still_feet_grip(lap: [Spacing?], tolerance: Int, now: Int) {
+  require spacing_at(lap, now) == spacing_at(lap, now - 1)
+  claim not is_sliding(lap, tolerance, now)
+}

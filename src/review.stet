@@ -43,7 +43,7 @@ pub fn review(plan: Plan) -> List<Review> {
 
   claim every at in 0..plan.rows.size { is_first_tip(result[at].tips_at, plan, at) }
 
-  claim every at in 0..plan.rows.size { drag.are_dragging(result[at].dragging, plan, at) }
+  claim every at in 0..plan.rows.size { result[at].dragging == drag.dragging_feet(plan)[at] }
 
   dragging = drag.dragging_feet(plan)
   List.filled_by(plan.rows.size, at => review_row(plan, at, dragging[at]))

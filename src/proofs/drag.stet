@@ -88,3 +88,21 @@ proof fn one_more_moment(
     grip.following_finds_slides(grips[a][b], lap(plan, a, b), tolerance, now)
   }
 }
+
+proof fn creep_is_flagged(plan: Plan, found: [List<Leg>], a: Leg, b: Leg, from: Int, to: Int) {
+  require found.size == plan.rows.size, every at, feet in found { are_dragging(feet, plan, at) }
+  require Int(a) < Int(b), creeps(plan, a, b, from, to)
+  claim is_flagged(found, a, b, from, to)
+
+  (spacings, tolerance) = (lap(plan, Int(a), Int(b)), plan.robot.slip_tolerance * 1000)
+  grip.no_creep_is_missed(spacings, tolerance, from, to)
+  prove every moment in from + 1..=to {
+    if grip.is_sliding(spacings, tolerance, moment) { is_flagged(found, a, b, from, to) }
+  } by {
+    grip.sliding_repeats(spacings, tolerance, moment)
+    at = moment.floor_mod(found.size * 100) / 100
+    prove slides(plan, Int(a), Int(b), at * 100, at * 100 + 100)
+    prove are_dragging(found[at], plan, at)
+    prove found[at].has(a) or found[at].has(b)
+  }
+}
