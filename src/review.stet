@@ -45,6 +45,10 @@ pub fn review(plan: Plan) -> List<Review> {
 
   claim every at in 0..plan.rows.size { result[at].dragging == drag.dragging_feet(plan)[at] }
 
+  claim every at in 0..plan.rows.size {
+    flags_limits(result[at].outside_limits, plan, plan.rows[at])
+  }
+
   dragging = drag.dragging_feet(plan)
   List.filled_by(plan.rows.size, at => review_row(plan, at, dragging[at]))
 }
@@ -58,6 +62,14 @@ spec fn flags_speed(flags: JointFlags, plan: Plan, from: Row, to: Row) -> Bool {
   }
 }
 
+// An angle that's right on a limit isn't flagged.
+spec fn flags_limits(flags: JointFlags, plan: Plan, row: Row) -> Bool {
+  every leg in 0..6, joint in 0..3 {
+    (motor, angle) = (plan.robot.limbs[leg].motors[joint], row.angles[leg][joint])
+    flags[leg][joint] == (angle < motor.low or angle > motor.high)
+  }
+}
+
 fn review_row(plan: Plan, at: Size, dragging: [Leg]) -> Review {
   require at < plan.rows.size
   claim identical(result.stance, stance_during(plan, at, 0))
@@ -66,6 +78,7 @@ fn review_row(plan: Plan, at: Size, dragging: [Leg]) -> Review {
     == any percent in 0..100 { not stance_during(plan, at, percent).is_balanced() }
   claim is_first_tip(result.tips_at, plan, at)
   claim result.dragging == dragging
+  claim flags_limits(result.outside_limits, plan, plan.rows[at])
   claim flags_speed(result.too_fast, plan, plan.rows[at], plan.rows[next_row(plan, at)])
 
   stance = stance_during(plan, at, 0)
@@ -115,17 +128,52 @@ fn first_tip(plan: Plan, at: Size) -> Percent? {
 
 pub fn Review.tips(self) -> Bool { not @is_balanced or @tips_at is not none }
 pub fn Review.drags(self) -> Bool { not @dragging.is_empty() }
-pub fn Review.is_too_fast(self) -> Bool { @too_fast.any(leg => leg.has(true)) }
-pub fn Review.breaks_limits(self) -> Bool { @outside_limits.any(leg => leg.has(true)) }
+pub fn Review.is_too_fast(self) -> Bool { has_flag(@too_fast) }
+pub fn Review.breaks_limits(self) -> Bool { has_flag(@outside_limits) }
+
+pub spec fn is_any_flagged(flags: JointFlags) -> Bool {
+  any leg in 0..6, joint in 0..3 { flags[leg][joint] }
+}
+
+// The review found nothing of any kind.
+pub spec fn is_clear(found: Review) -> Bool {
+  found.is_balanced
+    and found.tips_at is none
+    and found.dragging.size == 0
+    and not is_any_flagged(found.too_fast)
+    and not is_any_flagged(found.outside_limits)
+}
 
 pub fn Review.has_trouble(self) -> Bool {
+  claim result == not is_clear(self)
+
   @tips() or @drags() or @is_too_fast() or @breaks_limits()
 }
 
+fn has_flag(flags: JointFlags) -> Bool {
+  claim result == is_any_flagged(flags)
+
+  flags.any(leg => leg.has(true))
+}
+
 pub fn flagged_joints(flags: JointFlags) -> List<(Leg, Joint)> {
+  claim every leg: Leg, joint: Joint { result.has((leg, joint)) == flags[Int(leg)][Int(joint)] }
+  claim result.is_empty() == not is_any_flagged(flags)
+
   var found = List<(Leg, Joint)>()
-  for leg in Leg.all {
-    for joint in Joint.all {
+  for i, leg in Leg.all {
+    invariant every l: Leg, j: Joint { found.has((l, j)) == (Int(l) < i and flags[Int(l)][Int(j)]) }
+    invariant found.is_empty() == not any l in 0..i, j in 0..3 { flags[l][j] }
+
+    for k, joint in Joint.all {
+      invariant every l: Leg, j: Joint {
+        found.has((l, j))
+          == ((Int(l) < i or (Int(l) == i and Int(j) < k)) and flags[Int(l)][Int(j)])
+      }
+
+      invariant found.is_empty()
+        == not ((any l in 0..i, j in 0..3 { flags[l][j] }) or any j in 0..k { flags[i][j] })
+
       if flags[Int(leg)][Int(joint)] { found.push((leg, joint)) }
     }
   }
