@@ -7,6 +7,7 @@ import ./export
 import ./measures { Measure }
 import ./motion { Percent }
 import ./plan { LegCopy, Plan, max_ms }
+import ./review { is_clear }
 import ./robot { Joint, Leg }
 import ./sheet { Sheet }
 import ./stance { Stance }
@@ -157,6 +158,14 @@ fn App.prepare_export(edit self) {
 pub fn App.take_export(edit self) -> Text? { @exported.take() }
 
 pub fn App.report_export(edit self, file_name: Str) {
+  claim @notice is some(notice)
+    and notice.is_warning == (any found in @sheet.reviews { not is_clear(found) })
+    and if notice.is_warning {
+      notice.text.ends_with(", but this walk still has trouble.")
+    } else {
+      notice.text.ends_with(" to " + file_name + ".")
+    }
+
   done = "Exported {@sheet.plan.rows.size.with_noun("row", "rows")} to {file_name}"
   if @sheet.reviews.any(row => row.has_trouble()) {
     @warn("{done}, but this walk still has trouble.")

@@ -1,8 +1,8 @@
 // Says in words what the review found.
 import ./plan { Plan }
-import ./review { Review }
+import ./review { Review, is_any_flagged, is_clear }
 import ./robot { Leg }
-import ./stance { Stance }
+import ./stance { Stance, is_over_its_feet }
 
 // A real robot won't stand on a margin that's this thin, in millimeters, so it's pointed out.
 const thin_margin = 5.0
@@ -12,6 +12,12 @@ pub fn is_barely_balanced(stance: Stance) -> Bool {
 }
 
 pub fn balance(stance: Stance) -> Text {
+  claim if is_over_its_feet(stance) {
+    result.starts_with("Balanced") or result.starts_with("Barely balanced")
+  } else {
+    result.starts_with("Tips")
+  }
+
   millimeters = (stance.margin() else return "Tips: no foot is on the ground.").to_fixed(1)
   if is_barely_balanced(stance) { return "Barely balanced: only {millimeters} mm inside." }
   if stance.is_balanced() { return "Balanced: the weight is {millimeters} mm inside." }
@@ -27,8 +33,53 @@ pub fn raised_feet(stance: Stance) -> Text {
   "In the air: {heights.join(", ")} mm."
 }
 
+// What the title says about the whole walk.
+pub fn summary(reviews: [Review]) -> Text {
+  claim (result == "no trouble") == every found in reviews { is_clear(found) }
+  claim if result != "no trouble" {
+    result.starts_with(
+      "trouble in " + decimal_with_commas(reviews.count(found => not is_clear(found))) + " row"
+    )
+  }
+
+  troubled = reviews.count(found => found.has_trouble())
+  if troubled == 0 { "no trouble" } else { "trouble in {troubled.with_noun("row", "rows")}" }
+}
+
+// What the table says about a row: a word for each kind of trouble.
+pub fn trouble_words(found: Review) -> Text {
+  claim result.is_empty() == is_clear(found)
+  claim result.contains("limit") == is_any_flagged(found.outside_limits)
+  claim result.contains("tip") == (not found.is_balanced or found.tips_at is not none)
+  claim result.contains("drag") == (found.dragging.size > 0)
+  claim result.contains("fast") == is_any_flagged(found.too_fast)
+
+  kinds: [(Bool, Str)] = [
+    (found.breaks_limits(), "limit"),
+    (found.tips(), "tip"),
+    (found.drags(), "drag"),
+    (found.is_too_fast(), "fast"),
+  ]
+  words = kinds.filter(kind => kind.0).map(kind => kind.1).join(" ")
+  prove words.contains("tip") == kinds[1].0
+      and words.contains("drag") == kinds[2].0
+      and words.contains("fast") == kinds[3].0 by {
+    cases kinds[0].0
+    cases kinds[1].0
+    cases kinds[2].0
+    cases kinds[3].0
+  }
+
+  words
+}
+
 // A sentence for each thing that's wrong with this row, or with the move from it.
 pub fn troubles(plan: Plan, at: Size, found: Review) -> List<Text> {
+  claim result.is_empty() == is_clear(found)
+
+  // A tip comes first, so that a small panel doesn't cut it off.
+  claim if found.tips() { result[0].starts_with("Tips ") }
+
   (row, next) = (plan.rows[at], plan.row_after(at))
   destination = "row {next_number(plan, at)}"
   var said = List<Text>()

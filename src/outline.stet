@@ -56,6 +56,8 @@ pub fn sides(feet: [Point]) -> List<(Point, Point)> {
 
 // How far the weight is from the outline, on either side of it. It's none if there are no feet.
 pub fn distance_to_outline(feet: [Point], weight: Point) -> F64? {
+  claim (result is none) == feet.is_empty()
+
   to_sides = sides(feet).map(((from, to)) => distance_to_side(from, to, weight))
 
   // If there are no sides, all of the feet are in one place, and that's the outline.

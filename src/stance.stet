@@ -137,5 +137,8 @@ pub fn Stance.is_balanced(self) -> Bool {
 
 // Millimeters from the weight to the outline, on either side. It's none if no foot is grounded.
 pub fn Stance.margin(self) -> F64? {
+  claim if is_over_its_feet(self) { result is not none }
+
+  proof outline.inside_has_feet_all_round(@weight, @grounded_feet())
   outline.distance_to_outline(@grounded_feet(), @weight).map(length => length / 1000.0)
 }

@@ -93,15 +93,11 @@ fn command_for(key: Key, is_typing: Bool) -> Command? {
 
 fn title_line(app: App) {
   plan = app.sheet.plan
-  troubled = app.sheet.reviews.count(row => row.has_trouble())
+  style = if app.sheet.reviews.any(row => row.has_trouble()) { styles.bad } else { styles.good }
   ui.row(gap: 2, () => {
     ui.label(if app.cursor.screen is :walk { "Walk" } else { "Robot" }, style: styles.heading)
     ui.label("{plan.rows.size.with_noun("row", "rows")} in {plan.cycle_ms()} ms")
-    if troubled == 0 {
-      ui.label("no trouble", style: styles.good)
-    } else {
-      ui.label("trouble in {troubled.with_noun("row", "rows")}", style: styles.bad)
-    }
+    ui.label(findings.summary(app.sheet.reviews), style: style)
   })
 }
 

@@ -1,6 +1,7 @@
 // Draws the table: a line for each row, with as many legs as fit, and what the review found.
 import extra/tui { Frame, Style }
 import ./app { App, Column }
+import ./findings
 import ./review { Review }
 import ./robot { Joint, Leg }
 import ./styles
@@ -102,16 +103,18 @@ fn draw_verdict(edit frame: Frame, found: Review) {
   }
 
   style = if found.tips() or found.breaks_limits() { styles.bad } else { styles.caution }
-  frame.append(trouble_words(found, frame.columns - frame.write_position().0), style)
+  room = frame.columns - frame.write_position().0
+  frame.append(cut_to_fit(findings.trouble_words(found), room), style)
 }
 
-fn trouble_words(found: Review, width: Int) -> Text {
-  kinds: [(Bool, Str)] = [
-    (found.breaks_limits(), "limit"),
-    (found.tips(), "tip"),
-    (found.drags(), "drag"),
-    (found.is_too_fast(), "fast"),
-  ]
-  words = kinds.filter(kind => kind.0).map(kind => kind.1).join(" ")
-  if words.size <= max(width, 0) { words } else { words[..max(width - 1, 0)] + "…" }
+// An ellipsis stands for what doesn't fit, so a row that has trouble never looks blank.
+fn cut_to_fit(words: Str, width: Int) -> Text {
+  claim result.is_empty() == words.is_empty()
+  claim if words.size <= width {
+    result == words
+  } else {
+    words.is_empty() or result.ends_with("…")
+  }
+
+  if words.size <= max(width, 0) { words } else { words.first_bytes(max(width - 1, 0)) + "…" }
 }
