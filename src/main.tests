@@ -4,6 +4,8 @@ import server/scenarios {
   HostProcess, becomes_true, main_host, read_file, run_command, start_command, wait, write_file,
 }
 import ./plan { Plan }
+import ./robot { Motor }
+import ./troubled_walks { Faults }
 
 fn screen(program: HostProcess) -> Text {
   var pane = tui.Pane.new(80, 24, 0)
@@ -165,6 +167,42 @@ test "a walk with trouble is exported with a warning" with scenarios {
   on_machine(() => {
     press(start(), "45e", "but this walk still has trouble")
     expect read_file("motors.csv") is not none
+  })
+}
+
+test "each kind of trouble is enough for the warning" with scenarios {
+  on_machine(() => {
+    faults = each(Faults { tip: true }, Faults { drag: true }, Faults { fast: true })
+    write_file("walk.json", json.encode(faults.plan()))
+    press(start(), "e", "Exported 4 rows to motors.csv, but this walk still has trouble.")
+  })
+}
+
+test "an export is of the walk as it was, even if more keys arrive along with e" with scenarios {
+  on_machine(() => {
+    program = start()
+    program.type_text("45eu")
+    expect finish(program) == 0
+    csv = read_file("motors.csv") else panic("it wasn't written")
+    expect csv.lines()[1].starts_with("200,2000,")
+  })
+}
+
+test "limits that have no step between them stop the export, which says so" with scenarios {
+  on_machine(() => {
+    var plan = Plan.sample()
+    plan.robot.limbs[5].motors[0] = Motor {
+      low: 1,
+      high: 2,
+      top_speed: 300,
+      zero: 0,
+      quarter_turn: 10,
+    }
+
+    for edit row in plan.rows { row.angles[5][0] = 1 }
+    write_file("walk.json", json.encode(plan))
+    press(start(), "e", "Not exported: RR hip has no whole motor position between its limits.")
+    expect read_file("motors.csv") is none
   })
 }
 

@@ -3,6 +3,7 @@ import ./motion
 import ./outline_model
 import ./plan { Plan }
 import ./robot { Leg }
+import ./troubled_walks { Faults }
 
 const up = "\x1b[A"
 const down = "\x1b[B"
@@ -77,6 +78,55 @@ test "the panel explains each kind of trouble" {
   expect screen.contains("Drags LM going to row 1.")
   expect screen.contains("LM hip is outside -45° to 45°.")
   expect screen.contains("LF lift needs 74 ms to reach row 1.")
+}
+
+// What each of the four rows says after its feet and its balance.
+fn words_in_table(screen: Str) -> List<Text> {
+  screen.lines()[3..7].map(line => {
+    verdict = line.cut_text(" ok ").1 else panic("every row is balanced")
+    verdict.words().list()[1..].join(" ")
+  })
+}
+
+test "the table, the title and the panel tell of just the trouble that there is" (faults: Faults) {
+  (plan, expected) = (faults.plan(), faults.words())
+  screen = screen_after("", plan, (140, 40))
+  expect words_in_table(screen) == expected
+
+  troubled = expected.count(words => words != "")
+  title = if troubled == 0 {
+    Text("  no trouble")
+  } else {
+    "  trouble in {troubled.with_noun("row", "rows")}"
+  }
+
+  expect screen.lines()[0].trim().ends_with(title)
+
+  for at, words in expected {
+    panel = screen_after(down.repeat(at), plan, (140, 40))
+    expect panel.contains("No trouble from here") == (words == "")
+    expect panel.contains(" is outside ") == words.contains("limit")
+    expect panel.contains("% of the way to row") == words.contains("tip")
+    expect panel.contains("Drags ") == words.contains("drag")
+    expect panel.contains(" ms to reach row") == words.contains("fast")
+  }
+}
+
+test "words of trouble that don't fit end in an ellipsis" (faults: Faults) {
+  expected = faults.words()
+  for at, shown in words_in_table(screen_after("", faults.plan(), (each(48, 62, 78, 80), 24))) {
+    expect shown == expected[at]
+      or (shown.strip_suffix("…") is some(start)
+        and start.size >= 7
+        and expected[at].starts_with(start))
+  }
+}
+
+test "a robot that rests on its belly is said to tip" {
+  var plan = Plan.sample()
+  plan.rows[0].angles = [[0, 75, 45]; 6]
+  screen = screen_after("", plan)
+  expect screen.contains("○○○ ○○○ TIPS") and screen.contains("Tips: no foot is on the ground.")
 }
 
 // Both rows are balanced, but the left middle foot leaves before the other two have landed.

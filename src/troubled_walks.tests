@@ -1,0 +1,31 @@
+// The sample walk, with any mix of the four kinds of trouble. None of them causes another.
+import ./plan { Plan }
+
+pub data Faults { limit: Bool = false, tip: Bool = false, drag: Bool = false, fast: Bool = false }
+
+pub fn Faults.plan(self) -> Plan {
+  var plan = Plan.sample()
+
+  // Only the third row has this hip at 14°.
+  if @limit { plan.robot.limbs[0].motors[0].high = 13 }
+
+  // With the battery this far forward, it tips on its way from each tripod.
+  if @tip { plan.robot.weight_x = 70 }
+
+  // With no give in its legs, every move slides a little.
+  if @drag { plan.robot.slip_tolerance = 0 }
+  if @fast { (plan.rows[2].ms, plan.rows[3].ms) = (10, 10) }
+  plan
+}
+
+// The words that the table should have for each row.
+pub fn Faults.words(self) -> List<Text> {
+  List.filled_by(4, at => {
+    var words = List<Text>()
+    if @limit and at == 2 { words.push("limit") }
+    if @tip and at % 2 == 1 { words.push("tip") }
+    if @drag { words.push("drag") }
+    if @fast and at >= 2 { words.push("fast") }
+    words.join(" ")
+  })
+}
