@@ -17,6 +17,11 @@ spec fn is_faithful(motor: Motor, angle: Int, steps: Int) -> Bool {
   is_within_limits(motor, steps) and -90 < steps * 90 - exact(motor, angle) < 90
 }
 
+// The angle is within the joint's limits, and so is at least one of the motor's steps.
+spec fn has_position(motor: Motor, angle: Int) -> Bool {
+  motor.low <= angle <= motor.high and any steps: Int { is_within_limits(motor, steps) }
+}
+
 // Returns the nearest whole position that's within the joint's limits. It's none if the angle is
 // outside them, or if they're so close together that the motor has no step between them.
 pub fn position(motor: Motor, angle: Angle) -> Int? {
@@ -29,10 +34,7 @@ pub fn position(motor: Motor, angle: Angle) -> Int? {
     }
   }
 
-  claim if angle < motor.low or angle > motor.high { result is none }
-  claim if result is none and motor.low <= angle <= motor.high {
-    every steps: Int { not is_within_limits(motor, steps) }
-  }
+  claim (result is not none) == has_position(motor, angle)
 
   if not motor.allows(angle) { return none }
   (at_low, at_high) = (motor.low * motor.quarter_turn, motor.high * motor.quarter_turn)
@@ -47,6 +49,24 @@ pub fn position(motor: Motor, angle: Angle) -> Int? {
 // The first joint that has no position.
 pub data Refusal { row: Size, leg: Leg, joint: Joint }
 
+spec fn has_positions(robot: Robot, row: Row) -> Bool {
+  every leg in 0..6, joint in 0..3 {
+    has_position(robot.limbs[leg].motors[joint], row.angles[leg][joint])
+  }
+}
+
+pub spec fn can_be_exported(plan: Plan) -> Bool {
+  every row in plan.rows { has_positions(plan.robot, row) }
+}
+
+spec fn is_just(refusal: Refusal, plan: Plan) -> Bool {
+  plan.rows.get(refusal.row) is some(row)
+    and not has_position(
+      plan.robot.limbs[Int(refusal.leg)].motors[Int(refusal.joint)],
+      row.angles[Int(refusal.leg)][Int(refusal.joint)],
+    )
+}
+
 type Positions = [[Int; 3]; 6]
 
 spec fn is_faithful_row(robot: Robot, row: Row, positions: Positions) -> Bool {
@@ -56,6 +76,8 @@ spec fn is_faithful_row(robot: Robot, row: Row, positions: Positions) -> Bool {
 }
 
 fn positions(plan: Plan) -> List<Positions> {
+  claim succeeds == can_be_exported(plan)
+  claim if fails refusal { is_just(refusal, plan) }
   claim if succeeds {
     result.size == plan.rows.size
       and every at in 0..result.size { is_faithful_row(plan.robot, plan.rows[at], result[at]) }
@@ -67,6 +89,15 @@ fn positions(plan: Plan) -> List<Positions> {
 }
 
 fn row_positions(robot: Robot, row: Row, at: Size) -> Positions {
+  claim succeeds == has_positions(robot, row)
+  claim if fails Refusal { row: named, leg, joint } {
+    named == at
+      and not has_position(
+        robot.limbs[Int(leg)].motors[Int(joint)],
+        row.angles[Int(leg)][Int(joint)],
+      )
+  }
+
   claim if succeeds { is_faithful_row(robot, row, result) }
 
   var found = [[0; 3]; 6]
@@ -82,6 +113,10 @@ fn row_positions(robot: Robot, row: Row, at: Size) -> Positions {
 
 // A heading, and then a line for each row: its time, and its 18 positions.
 pub fn to_csv(plan: Plan) -> Text {
+  // Nothing but a joint's limits can stop an export, and the joint that's named is one that did.
+  claim succeeds == can_be_exported(plan)
+  claim if fails refusal { is_just(refusal, plan) }
+
   var writer = csv.Writer.for_programs(',', :lf)
   writer.write_cell("ms")
   for leg in Leg.all {
