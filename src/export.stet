@@ -1,5 +1,8 @@
 // Turns the angles into motor positions, and those into CSV.
+part proofs/export
+
 import csv
+import system
 import ./plan { Plan, Row }
 import ./robot { Angle, Joint, Leg, Motor, Robot }
 
@@ -59,7 +62,7 @@ pub spec fn can_be_exported(plan: Plan) -> Bool {
   every row in plan.rows { has_positions(plan.robot, row) }
 }
 
-spec fn is_just(refusal: Refusal, plan: Plan) -> Bool {
+spec fn is_justified(refusal: Refusal, plan: Plan) -> Bool {
   plan.rows.get(refusal.row) is some(row)
     and not has_position(
       plan.robot.limbs[Int(refusal.leg)].motors[Int(refusal.joint)],
@@ -77,7 +80,7 @@ spec fn is_faithful_row(robot: Robot, row: Row, positions: Positions) -> Bool {
 
 fn positions(plan: Plan) -> List<Positions> {
   claim succeeds == can_be_exported(plan)
-  claim if fails refusal { is_just(refusal, plan) }
+  claim if fails refusal { is_justified(refusal, plan) }
   claim if succeeds {
     result.size == plan.rows.size
       and every at in 0..result.size { is_faithful_row(plan.robot, plan.rows[at], result[at]) }
@@ -111,27 +114,91 @@ fn row_positions(robot: Robot, row: Row, at: Size) -> Positions {
   found
 }
 
+// Read as CSV, the text has a heading, and then a line for each row of the walk in turn.
+pub spec fn is_export_of(text: [u8], plan: Plan) -> Bool {
+  opaque
+  lines = csv.table_of(text, ',')
+  csv.is_table(text, ',', system.no_limit)
+    and lines.size == 1 + plan.rows.size
+    and is_heading(lines[0])
+    and every at, row in plan.rows { is_line_for(lines[1 + at], plan.robot, row) }
+}
+
+// After the time come the legs in order, each with its hip, lift and knee.
+spec fn column_of(leg: Leg, joint: Joint) -> Int { 1 + 3 * Int(leg) + Int(joint) }
+
+spec fn is_heading(cells: [List<u8>]) -> Bool {
+  cells.size == 19 and cells[0] == "ms" and every leg: Leg, joint: Joint {
+    cells[column_of(leg, joint)] == leg.label + "_" + joint.name
+  }
+}
+
+spec fn is_line_for(cells: [List<u8>], robot: Robot, row: Row) -> Bool {
+  cells.size == 19 and parsed_int(cells[0]) == row.ms and every leg: Leg, joint: Joint {
+    parsed_int(cells[column_of(leg, joint)]) is some(steps)
+      and is_faithful(
+        robot.limbs[Int(leg)].motors[Int(joint)],
+        row.angles[Int(leg)][Int(joint)],
+        steps,
+      )
+  }
+}
+
 // A heading, and then a line for each row: its time, and its 18 positions.
 pub fn to_csv(plan: Plan) -> Text {
+  claim if succeeds { is_export_of(result, plan) }
+
   // Nothing but a joint's limits can stop an export, and the joint that's named is one that did.
   claim succeeds == can_be_exported(plan)
-  claim if fails refusal { is_just(refusal, plan) }
+  claim if fails refusal { is_justified(refusal, plan) }
 
-  var writer = csv.Writer.for_programs(',', :lf)
-  writer.write_cell("ms")
-  for leg in Leg.all {
-    for joint in Joint.all { writer.write_cell("{leg.label}_{joint.name}") }
-  }
-
-  writer.end_row()
+  var lines: List<List<Text>> = [heading()]
   for at, row in positions(plan) {
-    writer.write_cell("{plan.rows[at].ms}")
-    for leg in row {
-      for steps in leg { writer.write_cell("{steps}") }
+    invariant lines.size == 1 + at and is_heading(as_bytes(lines[0]))
+    invariant every i in 0..at {
+      is_line_for(as_bytes(lines[1 + i]), plan.robot, plan.rows[i])
     }
 
-    writer.end_row()
+    line = cells(plan.rows[at].ms, row)
+    proof line_is_faithful(line, plan.robot, plan.rows[at], row)
+    lines.push(line)
   }
 
+  prove every k in 1..lines.size {
+    is_line_for(as_bytes(lines[1 + (k - 1)]), plan.robot, plan.rows[k - 1])
+  }
+
+  written(lines)
+}
+
+fn heading() -> List<Text> {
+  claim is_heading(as_bytes(result))
+
+  ["ms"] + List.filled_by(18, i => "{Leg.all[i / 3].label}_{Joint.all[i % 3].name}")
+}
+
+fn cells(ms: Int, row: Positions) -> List<Text> {
+  claim spells(result, ms, row)
+
+  ["{ms}"] + List.filled_by(18, i => "{row[i / 3][i % 3]}")
+}
+
+// Whoever reads the text as CSV gets these cells back.
+fn written(lines: [List<Text>]) -> Text {
+  proved require every line in lines { line.size == 19 }
+  claim csv.is_table(result, ',', system.no_limit) and csv.table_of(result, ',').size == lines.size
+  claim every k in 0..lines.size { csv.table_of(result, ',')[k] == as_bytes(lines[k]) }
+
+  var writer = csv.Writer.for_programs(',', :lf)
+  for at, line in lines {
+    invariant not writer.escapes_formulas() and writer.separator_byte() == ','
+    invariant csv.is_written_table(writer.pending_text(), lines[..at], ',', false)
+
+    spec before = writer.pending_text()
+    writer.write_row(line)
+    proof csv.written_table_grows(writer.pending_text(), before, lines, at, writer)
+  }
+
+  proof csv.written_table_reads_back(writer.pending_text(), lines, ',', false)
   writer.take_text()
 }

@@ -25,8 +25,9 @@ test "the file has a heading and a line for each row" {
   plan.robot.limbs[5].motors[2].zero = 512
   lines = to_csv(plan).lines().map(line => Text(line))
   expect lines.size == 5
-  expect lines[0].starts_with("ms,LF_hip,LF_lift,LF_knee,LM_hip,")
-    and lines[0].ends_with(",RR_knee")
+  expect lines[0]
+    == "ms,LF_hip,LF_lift,LF_knee,LM_hip,LM_lift,LM_knee,LR_hip,LR_lift,LR_knee,"
+      + "RF_hip,RF_lift,RF_knee,RM_hip,RM_lift,RM_knee,RR_hip,RR_lift,RR_knee"
   expect lines[2]
     == "75,1500,1500,1500,1500,1733,1300,1500,1500,1500,1500,1733,1300,1500,1500,1500,1500,1733,312"
 }
