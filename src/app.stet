@@ -88,6 +88,17 @@ pub fn App.stance(self) -> Stance {
 
 // Any command stops the playback. One that's refused says why.
 pub fn App.run(edit self, command: Command) {
+  // All that's ever put out to be written is an export of the walk on the screen.
+  claim @exported == old @exported
+    or (@exported is some(text) and export.is_export_of(text, @sheet.plan))
+
+  // Tipping, dragging and speed never stop one.
+  claim if command is :export
+      and (old @typed).is_empty()
+      and export.can_be_exported(old @sheet.plan) {
+    @exported is some(text) and export.is_export_of(text, old @sheet.plan)
+  }
+
   @is_playing = command is :play and not @is_playing
   @notice = none
   @obey(command) catch refused {
@@ -142,6 +153,13 @@ pub fn App.warn(edit self, text: Str) { @notice = Notice { text, is_warning: tru
 
 // If some joint has no position, the cursor goes to it.
 fn App.prepare_export(edit self) {
+  claim succeeds == export.can_be_exported(@sheet.plan) and identical(@sheet, old @sheet)
+  claim if succeeds {
+    @exported is some(text) and export.is_export_of(text, @sheet.plan)
+  } else {
+    @exported == old @exported
+  }
+
   @exported = export.to_csv(@sheet.plan) catch refusal {
     export.Refusal { row, leg, joint } = refusal
     @cursor = Cursor { ..@cursor, screen: :walk, row, percent: 0, column: :angle(leg, joint) }
@@ -155,7 +173,11 @@ fn App.prepare_export(edit self) {
   }
 }
 
-pub fn App.take_export(edit self) -> Text? { @exported.take() }
+pub fn App.take_export(edit self) -> Text? {
+  claim result == old @exported and @exported is none
+
+  @exported.take()
+}
 
 pub fn App.report_export(edit self, file_name: Str) {
   claim @notice is some(notice)

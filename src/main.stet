@@ -19,6 +19,9 @@ data Options {
 
 Options is cli.Cli { file as "FILE", out as "--out CSV" }
 
+// Only these two write files.
+claim never uses files except [files.read, PlanFile.save, write_export]
+
 // How long the program has to finish after a signal such as SIGTERM.
 const time_to_stop = 5s
 const save_interval = 250ms
@@ -37,6 +40,13 @@ fn autosave(options: Options, edit state: State) {
 }
 
 fn write_export(options: Options, edit app: App) {
+  // The text is written as it was given, and the user hears of an export only once it's saved.
+  claim before io.save(_, bytes, _) {
+    last App.take_export returned some(text) and bytes == text.bytes
+  }
+
+  claim before App.report_export(_, _) { io.save returned _ }
+
   csv = app.take_export() else return
   out: Path = if options.out is some(file) { file.path() } else { "motors.csv" }
   {
