@@ -35,6 +35,10 @@ fn App.exchange(edit self, version: Version) -> Frozen<Version> {
 }
 
 fn App.enter_typed(edit self) {
+  // The cell gets just the number that was typed. If that's refused, it's dropped and that's all.
+  claim if succeeds and not (old @typed).is_empty() { parsed_int(old @typed) == @selected_value() }
+  claim if fails { identical(self, App { ..old self, typed: "" }) }
+
   typed = replace(edit @typed, "")
   if typed.is_empty() { return }
   @set_selected(entry.whole_number(typed))
@@ -50,6 +54,8 @@ fn App.selected_value(self) -> Int {
 }
 
 fn App.set_selected(edit self, value: Int) {
+  claim if succeeds { @selected_value() == value } else { identical(self, old self) }
+
   Cursor { screen, row, column, measure, leg: selected, .. } = copy @cursor
   if screen is :robot {
     return @change((edit plan) => measure.set(edit plan.robot, selected, value))
@@ -100,6 +106,8 @@ fn App.start_copy(edit self) {
 
 // The copy is exact, even where the other leg's limits are narrower. The review flags those angles.
 fn App.copy_leg(edit self, how: LegCopy) {
+  claim is_same_but_for(@sheet.plan, old @sheet.plan, how.to)
+
   @copying = none
   @cursor.column = :angle(how.to, :hip)
   @change((edit plan) => plan.copy_leg(how))

@@ -4,6 +4,8 @@ pub data Refused { reason: Text }
 
 // A comma could mark thousands or decimals, so even 1,500 isn't guessed at.
 pub fn whole_number(typed: Str) -> Int {
+  claim if succeeds { parsed_int(typed) == result }
+
   if typed.has('.') or typed.has(',') {
     fail Refused {
       reason: "Can't take \"{typed}\": a whole number is needed, with no point or comma.",

@@ -82,6 +82,8 @@ pub fn Measure.get(self, robot: Robot, leg: Leg) -> Int {
 }
 
 pub fn Measure.set(self, edit robot: Robot, leg: Leg, value: Int) {
+  claim if succeeds { @get(robot, leg) == value } else { robot == old robot }
+
   match self {
     :limb(which) => set_limb(edit robot.limbs[Int(leg)], which, value)
     :motor(joint, which) => set_motor(edit robot.limbs[Int(leg)].motors[Int(joint)], which, value)

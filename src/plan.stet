@@ -32,8 +32,7 @@ pub data LegCopy { from: Leg, to: Leg, delay: Size = 0, is_mirrored: Bool = fals
 
 // A leg can be copied onto itself, to shift or mirror it.
 pub fn Plan.copy_leg(edit self, how: LegCopy) {
-  claim @robot == old @robot and @rows.size == (old @rows).size
-  claim every at in 0..@rows.size { is_same_except(@rows[at], (old @rows)[at], how.to) }
+  claim is_same_but_for(self, old self, how.to)
 
   // What the one leg did in a row, the other does `delay` rows later, going round past the end.
   claim every at in 0..@rows.size {
@@ -51,6 +50,12 @@ pub fn Plan.copy_leg(edit self, how: LegCopy) {
     row.angles[Int(how.to)] = if how.is_mirrored { mirrored(source) } else { source }
     row
   })
+}
+
+pub spec fn is_same_but_for(plan: Plan, was: Plan, changed: Leg) -> Bool {
+  plan.robot == was.robot
+    and plan.rows.size == was.rows.size
+    and every at in 0..plan.rows.size { is_same_except(plan.rows[at], was.rows[at], changed) }
 }
 
 spec fn is_same_except(row: Row, was: Row, changed: Leg) -> Bool {
