@@ -31,6 +31,8 @@ type Failure { message: LogLine }
 
 // Editing goes on after a save fails, and it's tried again.
 fn autosave(options: Options, edit state: State) {
+  claim if PlanFile.save failed _ { state.app.save_trouble is not none }
+
   if state.file.is_behind(state.app.sheet.plan) and ui.every("save", save_interval) {
     state.app.save_trouble = none
     state.file.save(options.file.path(), state.app.sheet.plan) catch e {
@@ -81,7 +83,21 @@ fn run_on_screen(options: Options, edit state: State) -> ui.Ending {
   ending
 }
 
+fn save_or_print(path: Path, edit state: State) {
+  claim if succeeds { not state.file.is_behind(state.app.sheet.plan) } else { Console.print called }
+
+  state.file.save(path, state.app.sheet.plan) catch e {
+    Console.print(json.encode(state.app.sheet.plan))
+    fail Failure { message: "can't save your work, so it's printed above: {e}" }
+  }
+}
+
 fn run(options: Options) -> ui.Ending {
+  // However the screen ends, the work is saved afterward, and a clean exit means that it was.
+  claim after run_on_screen(_, _) returned _ { save_or_print called }
+  claim after run_on_screen(_, _) failed _ { save_or_print called }
+  claim if succeeds { save_or_print returned _ }
+
   path = options.file.path()
   (plan, file) = storage.open(path) catch e {
     fail Failure { message: "can't read {options.file}: {e}" }
@@ -93,14 +109,11 @@ fn run(options: Options) -> ui.Ending {
   }
 
   ending = run_on_screen(options, edit state) catch e {
+    save_or_print(path, edit state)
     fail Failure { message: "can't use the terminal: {e}" }
   }
 
-  state.file.save(path, state.app.sheet.plan) catch e {
-    Console.print(json.encode(state.app.sheet.plan))
-    fail Failure { message: "can't save your work, so it's printed above: {e}" }
-  }
-
+  save_or_print(path, edit state)
   ending
 }
 

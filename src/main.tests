@@ -115,6 +115,21 @@ test "whatever fails, the file is whole, and a clean exit means that it's saved"
   })
 }
 
+test "any plan is read back just as it was saved" (plan: Plan) with scenarios {
+  on_machine(() => {
+    write_file("walk.json", json.encode(Plan {
+      ..plan,
+      rows: plan.rows.first_items(3) + [plan.rows[0]],
+    }))
+
+    program = start()
+    press(program, "\x1b[Ad", "Deleted row")
+    expect finish(program) == 0
+    saved = json.decode_saved<Plan>(read_file("walk.json") else panic("it's gone"))
+    expect saved == Plan { ..plan, rows: plan.rows.first_items(3) }
+  })
+}
+
 test "a file that isn't a valid plan is left alone" with scenarios {
   on_machine(() => {
     sample = json.encode(Plan.sample())

@@ -34,11 +34,22 @@ pub fn PlanFile.is_behind(self, plan: Plan) -> Bool {
   not (@saved is some(saved) and saved == plan)
 }
 
+fn file_bytes(plan: Plan) -> List<u8> {
+  claim json.decode_saved<Plan>(result) == plan
+
+  (json.pretty(json.encode(plan)) + "\n").into_bytes()
+}
+
 // Saves the plan if it has changed. It never replaces what someone else has written.
 pub fn PlanFile.save(edit self, path: Path, plan: Plan) {
+  // The plan counts as saved only if it was already, or the file has been updated without a
+  // failure.
+  claim @is_behind(plan) == fails
+  claim if succeeds and (old self).is_behind(plan) { io.update returned _ }
+
   if not @is_behind(plan) { return }
   @saved = none
-  bytes = (json.pretty(json.encode(plan)) + "\n").into_bytes()
+  bytes = file_bytes(plan)
   io.update(path, wait: 1s, contents => {
     found = contents.map(held => copy held)
     if found is not none and found != @seen and found != @written { fail ChangedElsewhere {} }
