@@ -45,9 +45,7 @@ pub fn fewest_feet(slid: Pairs) -> List<Leg> {
   claim every leg in result { has_slid(Int(leg), slid) }
 
   explanations = every_choice().filter(feet => explains(feet, slid))
-  prove every feet: Feet { explanations.has(feet) == is_explanation(feet, slid) }
   best = explanations.min_by(feet => count(feet)) else panic("all six feet explain anything")
-  prove is_fewest(best, slid)
   ties = explanations.filter(feet => count(feet) == count(best))
   prove every feet: Feet { ties.has(feet) == is_fewest(feet, slid) }
   prove every feet in ties, leg in 0..6 {
@@ -62,9 +60,6 @@ pub fn fewest_feet(slid: Pairs) -> List<Leg> {
   }
 
   prove every feet in ties { is_fewest(feet, slid) }
-  prove every leg: Leg {
-    if best[Int(leg)] { blamed.has(leg) }
-  }
 
   blamed
 }

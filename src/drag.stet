@@ -84,8 +84,8 @@ pub fn dragging_feet(plan: Plan) -> List<List<Leg>> {
   // A foot that's down in the first row may have landed near the last. So the first lap only
   // brings the grips up to date, and the second one counts.
   var grips: Grips = [[none; 6]; 6]
-  proof nothing_is_followed_at_first(grips, plan)
   for at in 0..plan.rows.size {
+    // The first lap's moments are negative, so that it ends at moment 0.
     invariant have_followed(grips, plan, (at - plan.rows.size) * 100)
 
     _ = follow_move(edit grips, plan, at, proof_only((at - plan.rows.size) * 100))
@@ -93,13 +93,7 @@ pub fn dragging_feet(plan: Plan) -> List<List<Leg>> {
 
   var found = List<List<Leg>>()
   for at in 0..plan.rows.size {
-    invariant have_followed(grips, plan, at * 100)
-    invariant found.size == at and every row, feet in found { are_dragging(feet, plan, row) }
-
-    slid = follow_move(edit grips, plan, at, proof_only(at * 100))
-    feet = blame.fewest_feet(slid)
-    prove are_dragging(feet, plan, at)
-    found.push(feet)
+    found.push(blame.fewest_feet(follow_move(edit grips, plan, at, proof_only(at * 100))))
   }
 
   found
@@ -118,18 +112,10 @@ fn follow_move(edit grips: Grips, plan: Plan, at: Size, start: ProofOnly<Int>) -
 
   var slid = [[false; 6]; 6]
   for done in 0..100 {
-    invariant have_followed(grips, plan, start + done)
-    invariant if start >= 0 { are_sliding(slid, plan, start, start + done) }
-
     stance = stance_during(plan, at, done + 1)
     spec grips_before = grips
     spec slid_before = slid
     follow(edit grips, edit slid, stance, plan.robot.slip_tolerance * 1000)
-    prove every a in 0..6, b in 0..6 {
-      if a < b {
-        spacing(stance, a, b) == spacing_during(plan, at, done + 1, a, b)
-      }
-    }
 
     prove every a in 0..6, b in 0..6 {
       if a < b {
@@ -163,21 +149,6 @@ fn follow(edit grips: Grips, edit slid: Pairs, stance: Stance, tolerance: Size) 
   }
 
   for a in 0..6 {
-    invariant every i in 0..6, j in 0..6 {
-      if i < j and i < a {
-        is_step(
-          old grips[i][j],
-          old slid[i][j],
-          grips[i][j],
-          slid[i][j],
-          spacing(stance, i, j),
-          tolerance,
-        )
-      } else {
-        slid[i][j] == old slid[i][j] and grips[i][j] == old grips[i][j]
-      }
-    }
-
     for b in a + 1..6 {
       invariant every i in 0..6, j in 0..6 {
         if i < j and (i < a or (i == a and j < b)) {

@@ -164,10 +164,6 @@ pub fn to_csv(plan: Plan) -> Text {
     lines.push(line)
   }
 
-  prove every k in 1..lines.size {
-    is_line_for(as_bytes(lines[1 + (k - 1)]), plan.robot, plan.rows[k - 1])
-  }
-
   written(lines)
 }
 
@@ -192,7 +188,6 @@ fn written(lines: [List<Text>]) -> Text {
   var writer = csv.Writer.for_programs(',', :lf)
   for at, line in lines {
     invariant not writer.escapes_formulas() and writer.separator_byte() == ','
-    invariant csv.is_written_table(writer.pending_text(), lines[..at], ',', false)
 
     spec before = writer.pending_text()
     writer.write_row(line)

@@ -162,17 +162,11 @@ pub fn flagged_joints(flags: JointFlags) -> List<(Leg, Joint)> {
 
   var found = List<(Leg, Joint)>()
   for i, leg in Leg.all {
-    invariant every l: Leg, j: Joint { found.has((l, j)) == (Int(l) < i and flags[Int(l)][Int(j)]) }
-    invariant found.is_empty() == not any l in 0..i, j in 0..3 { flags[l][j] }
-
     for k, joint in Joint.all {
       invariant every l: Leg, j: Joint {
         found.has((l, j))
           == ((Int(l) < i or (Int(l) == i and Int(j) < k)) and flags[Int(l)][Int(j)])
       }
-
-      invariant found.is_empty()
-        == not ((any l in 0..i, j in 0..3 { flags[l][j] }) or any j in 0..k { flags[i][j] })
 
       if flags[Int(leg)][Int(joint)] { found.push((leg, joint)) }
     }

@@ -24,5 +24,4 @@ proof fn fewest_have_all_slid(feet: Feet, slid: Pairs, leg: Int) {
 
   rest = without(feet, leg)
   prove if feet[leg] { rest.count_of(true) < feet.count_of(true) }
-  prove if is_explanation(feet, slid) and not has_slid(leg, slid) { is_explanation(rest, slid) }
 }

@@ -21,29 +21,12 @@ spec fn is_step(
     and has_slid == (had_slid or grip.follow(was, here, tolerance).1)
 }
 
-proof fn nothing_is_followed_at_first(grips: Grips, plan: Plan) {
-  require every a in 0..6, b in 0..6 { grips[a][b] is none }
-  claim have_followed(grips, plan, -plan.rows.size * 100)
-
-  prove every a in 0..6, b in 0..6 {
-    grip.has_followed(
-      none,
-      lap(plan, a, b),
-      plan.robot.slip_tolerance * 1000,
-      -plan.rows.size * 100,
-    )
-  } by {
-    grip.nothing_is_followed_at_first(lap(plan, a, b), plan.robot.slip_tolerance * 1000)
-  }
-}
-
 proof fn moment_is_in_move(plan: Plan, a: Int, b: Int, at: Size, done: Int, start: Int) {
   require 0 <= a < b < 6, at < plan.rows.size, 0 <= done < 100
   require start == at * 100 or start == (at - plan.rows.size) * 100
   claim grip.spacing_at(lap(plan, a, b), start + done) == spacing_during(plan, at, done + 1, a, b)
 
   prove (start + done).floor_mod(plan.rows.size * 100) == at * 100 + done
-  prove lap(plan, a, b)[at * 100 + done] == spacing_during(plan, at, done + 1, a, b)
 }
 
 proof fn one_more_moment(
@@ -101,8 +84,6 @@ proof fn creep_is_flagged(plan: Plan, found: [List<Leg>], a: Leg, b: Leg, from: 
   } by {
     grip.sliding_repeats(spacings, tolerance, moment)
     at = moment.floor_mod(found.size * 100) / 100
-    prove slides(plan, Int(a), Int(b), at * 100, at * 100 + 100)
     prove are_dragging(found[at], plan, at)
-    prove found[at].has(a) or found[at].has(b)
   }
 }

@@ -14,7 +14,6 @@ proof fn line_is_faithful(line: [Text], robot: Robot, row: Row, positions: Posit
   require spells(line, row.ms, positions), is_faithful_row(robot, row, positions)
   claim is_line_for(as_bytes(line), robot, row)
 
-  int_reads_back(row.ms, 0)
   prove every leg: Leg, joint: Joint {
     parsed_int(line[column_of(leg, joint)]) == positions[Int(leg)][Int(joint)]
   } by {

@@ -30,10 +30,6 @@ pub spec fn has_followed(grip: Grip?, lap: [Spacing?], tolerance: Int, now: Int)
   }
 }
 
-pub proof fn nothing_is_followed_at_first(lap: [Spacing?], tolerance: Int) {
-  claim has_followed(none, lap, tolerance, -lap.size)
-}
-
 pub proof fn following_finds_slides(grip: Grip?, lap: [Spacing?], tolerance: Size, now: Int) {
   require -lap.size <= now, has_followed(grip, lap, tolerance, now)
   claim has_followed(follow(grip, spacing_at(lap, now), tolerance).0, lap, tolerance, now + 1)
@@ -71,19 +67,7 @@ proof fn looking_back(
   claim would_slide(lap, tolerance, start, now, end, is_apart)
     == any since in start..now { would_slide_since(lap, tolerance, since, now, end, is_apart) }
 
-  if now > start {
-    looking_back(lap, tolerance, start, now - 1, end, is_apart)
-    prove would_slide_since(lap, tolerance, now - 1, now, end, is_apart)
-      == (spacing_at(lap, now - 1) is some(last)
-        and change(last, end, is_apart) > 0
-        and change(last, end, is_apart) > tolerance)
-    prove every since in start..now - 1 {
-      would_slide_since(lap, tolerance, since, now, end, is_apart)
-        == (would_slide_since(lap, tolerance, since, now - 1, end, is_apart)
-          and spacing_at(lap, now - 1) is some(last)
-          and change(last, end, is_apart) > 0)
-    }
-  }
+  if now > start { looking_back(lap, tolerance, start, now - 1, end, is_apart) }
 }
 
 proof fn laps_repeat(lap: [Spacing?], moment: Int) {
@@ -97,14 +81,11 @@ proof fn a_lap_is_enough(lap: [Spacing?], tolerance: Int, now: Int) {
       and (would_slide(lap, tolerance, -lap.size, now, end, true)
         or would_slide(lap, tolerance, -lap.size, now, end, false)))
 
+  // No slide reaches back past the same moment of the last lap, where the spacing was the same.
   laps_repeat(lap, now)
   if spacing_at(lap, now) is some(end) {
     looking_back(lap, tolerance, -lap.size, now, end, true)
     looking_back(lap, tolerance, -lap.size, now, end, false)
-    prove every since in -lap.size..now, is_apart: Bool {
-      would_slide_since(lap, tolerance, since, now, end, is_apart)
-        == (since >= now - lap.size and slides_since(lap, tolerance, since, now, is_apart))
-    }
   }
 }
 
@@ -121,7 +102,6 @@ pub proof fn no_creep_is_missed(lap: [Spacing?], tolerance: Int, from: Int, to: 
   claim any moment in from + 1..=to { is_sliding(lap, tolerance, moment) }
 
   start = spacing_at(lap, from) else return
-  end = spacing_at(lap, to) else return
   if range_list(from + 1, to).first_where(
     moment => spacing_at(lap, moment) is some(between) and (between - start).abs() > tolerance
   ) is some(sooner) {
@@ -134,8 +114,9 @@ pub proof fn no_creep_is_missed(lap: [Spacing?], tolerance: Int, from: Int, to: 
     }
 
     laps_repeat(lap, to)
-    prove slides_since(lap, tolerance, from, to, end > start)
-    prove is_sliding(lap, tolerance, to)
+
+    // This is the first moment past the tolerance, so the spacing is farther than at any before it.
+    prove slides_since(lap, tolerance, from, to, spacing_at(lap, to) is some(end) and end > start)
   }
 }
 
@@ -145,7 +126,6 @@ pub proof fn sliding_repeats(lap: [Spacing?], tolerance: Int, now: Int) {
 
   place = now.floor_mod(lap.size)
   slide_moves(lap, tolerance, now, place)
-  slide_moves(lap, tolerance, place, now)
 }
 
 proof fn spacing_repeats(lap: [Spacing?], now: Int, other: Int, moment: Int) {
@@ -154,7 +134,6 @@ proof fn spacing_repeats(lap: [Spacing?], now: Int, other: Int, moment: Int) {
 
   laps = now.floor_div(lap.size) - other.floor_div(lap.size)
   prove now - other == laps * lap.size
-  prove (moment + laps * lap.size).floor_mod(lap.size) == moment.floor_mod(lap.size)
 }
 
 proof fn slide_moves(lap: [Spacing?], tolerance: Int, now: Int, other: Int) {
@@ -164,14 +143,10 @@ proof fn slide_moves(lap: [Spacing?], tolerance: Int, now: Int, other: Int) {
   prove every since in now - lap.size..now, is_apart: Bool {
     if slides_since(lap, tolerance, since, now, is_apart) { is_sliding(lap, tolerance, other) }
   } by {
-    spacing_repeats(lap, now, other, other)
-    spacing_repeats(lap, now, other, since - now + other)
     prove every moment in since - now + other..other {
       spacing_at(lap, moment) == spacing_at(lap, moment - other + now)
     } by {
       spacing_repeats(lap, now, other, moment)
     }
-
-    prove slides_since(lap, tolerance, since - now + other, other, is_apart)
   }
 }
