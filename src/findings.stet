@@ -25,6 +25,15 @@ pub fn balance(stance: Stance) -> Text {
   "Tips: the weight is {millimeters} mm outside."
 }
 
+// The same in short, for the table.
+pub fn balance_mark(stance: Stance) -> Text {
+  claim if is_over_its_feet(stance) { result.starts_with("ok ") } else { result == "TIPS" }
+
+  if not stance.is_balanced() { return "TIPS" }
+  margin = stance.margin() else panic("a balanced robot has feet on the ground")
+  "ok {margin.round()}"
+}
+
 // How far the feet that don't touch the ground are from it.
 pub fn raised_feet(stance: Stance) -> Text {
   raised = Leg.all.filter(leg => not stance.leg(leg).is_grounded)

@@ -24,7 +24,11 @@ pub fn Stance.new(robot: Robot, degrees: [LegDegrees; 6]) -> Stance {
 fn set_down(robot: Robot, spots: Spots) -> Stance {
   claim every i in 0..6 {
     (leg, (knee, foot)) = (result.legs[i], spots[i])
-    leg.knee == knee.point and leg.foot == foot.point and is_lowest(spots, foot.z - leg.height)
+    leg.mount.x == robot.limbs[i].mount_x * 1000
+      and leg.mount.y == robot.limbs[i].mount_y * 1000
+      and leg.knee == knee.point
+      and leg.foot == foot.point
+      and is_lowest(spots, foot.z - leg.height)
   }
 
   claim every leg in result.legs {

@@ -2,7 +2,7 @@
 import ./motion
 import ./outline_model
 import ./plan { Plan }
-import ./robot { Leg }
+import ./robot { Joint, Leg }
 import ./troubled_walks { Faults }
 
 const up = "\x1b[A"
@@ -101,6 +101,10 @@ test "the table, the title and the panel tell of just the trouble that there is"
   }
 
   expect screen.lines()[0].trim().ends_with(title)
+
+  var app = App.new(plan)
+  expect style_of(frame_after(edit app, ""), title.trim())
+    == if troubled == 0 { styles.good } else { styles.bad }
 
   for at, words in expected {
     panel = screen_after(down.repeat(at), plan, (140, 40))
@@ -384,6 +388,60 @@ test "with a foot tucked in, a weight near the outline is still pointed out" {
   )
   var app = App.new(Plan.sample())
   expect style_of(frame_after(edit app, tuck_in + center_at(0, left)), expected) == style
+}
+
+test "a warning is in red, and other news in green" {
+  (keys, text, style) =
+    each(("99\r", "99 is outside", styles.bad), ("t", "No row has", styles.good))
+  var app = App.new(Plan.sample())
+  expect style_of(frame_after(edit app, keys), text) == style
+}
+
+// Each character of a line, with its style. All of the table's are one column wide.
+fn cells_of(frame: tui.Frame, line: Size) -> List<(Char, tui.Style)> {
+  frame.runs()[line].flat_map(run => run.text.char_list().map(char => (char, run.style)))
+}
+
+type Turn = Int where -50 <= it <= 50
+type Lean = Int where -120 <= it <= 120
+
+test "the table marks each joint, each foot and the balance as the review found them" (
+  turns: List<(Leg, Joint, Turn)>,
+  lean: Lean,
+) {
+  var plan = Plan.sample()
+  plan.robot.weight_x = lean
+  for edit row in plan.rows { row.ms = 100 }
+  for i, (leg, joint, angle) in turns { plan.rows[i % 4].angles[Int(leg)][Int(joint)] = angle }
+
+  // The cursor is moved to the time, since the cell that it's on has a style of its own.
+  var app = App.new(plan)
+  for at, found in copy app.sheet.reviews {
+    frame = frame_after(edit app, if at == 0 { "\x1b[H" } else { down }, (140, 80))
+    cells = cells_of(frame, 3 + at)
+    columns = cells.split_where(cell => cell.0 == '│')
+    (legs, verdict) = (columns[1..7], columns[7])
+    for leg in Leg.all {
+      for joint in Joint.all {
+        style = legs[Int(leg)][3 + 5 * Int(joint)].1
+        is_outside = found.outside_limits[Int(leg)][Int(joint)]
+        expect (style == tui.Style { ..styles.bad, underline: true }) == is_outside
+        expect (style == styles.caution)
+          == (found.too_fast[Int(leg)][Int(joint)] and not is_outside)
+      }
+
+      (mark, style) = verdict[Int(leg) + if leg.is_left { 0 } else { 1 }]
+      expect mark == if found.stance.legs[Int(leg)].is_grounded { '●' } else { '○' }
+      expect (style == styles.caution) == found.dragging.has(leg)
+    }
+
+    (screen, line) = (frame.text(), frame.text().lines()[3 + at])
+    expect line.contains(" ok ") == found.is_balanced
+      and line.contains(" TIPS ") != found.is_balanced
+    if found.drags() {
+      expect screen.contains("Drags {found.dragging.map(leg => leg.label).join(", ")} going")
+    }
+  }
 }
 
 fn number_after(screen: Str, before: Str) -> F64 {

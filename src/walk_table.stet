@@ -95,13 +95,7 @@ fn draw_verdict(edit frame: Frame, found: Review) {
     frame.append(styles.foot_mark(found.stance.leg(leg).is_grounded), style)
   }
 
-  if found.is_balanced {
-    margin = found.stance.margin() else panic("a balanced robot has feet on the ground")
-    frame.append(" ok {margin.round()}".pad_end(9), styles.of_balance(found.stance))
-  } else {
-    frame.append(" TIPS".pad_end(9), styles.bad)
-  }
-
+  frame.append(" {findings.balance_mark(found.stance)}".pad_end(9), styles.of_balance(found.stance))
   style = if found.tips() or found.breaks_limits() { styles.bad } else { styles.caution }
   room = frame.columns - frame.write_position().0
   frame.append(cut_to_fit(findings.trouble_words(found), room), style)
