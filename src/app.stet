@@ -73,6 +73,12 @@ pub type App {
   past: List<Frozen<Version>> = [],
   future: List<Frozen<Version>> = [],
 }
+  // All that's ever put out to be written is an export of the walk on the screen.
+  claim every method {
+    if @exported is some(text) and @exported != old @exported {
+      export.is_export_of(text, @sheet.plan)
+    }
+  }
 
 pub data Notice { text: Text, is_warning: Bool = false }
 
@@ -88,11 +94,7 @@ pub fn App.stance(self) -> Stance {
 
 // Any command stops the playback. One that's refused says why.
 pub fn App.run(edit self, command: Command) {
-  // All that's ever put out to be written is an export of the walk on the screen.
-  claim @exported == old @exported
-    or (@exported is some(text) and export.is_export_of(text, @sheet.plan))
-
-  // Tipping, dragging and speed never stop one.
+  // Tipping, dragging and speed never stop an export.
   claim if command is :export
       and (old @typed).is_empty()
       and export.can_be_exported(old @sheet.plan) {

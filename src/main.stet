@@ -42,6 +42,8 @@ fn autosave(options: Options, edit state: State) {
 }
 
 fn write_export(options: Options, edit app: App) {
+  claim never uses files except [files.read, io.save]
+
   // The text is written as it was given, and the user hears of an export only once it's saved.
   claim before io.save(_, bytes, _) {
     last App.take_export returned some(text) and bytes == text.bytes
@@ -85,6 +87,7 @@ fn run_on_screen(options: Options, edit state: State) -> ui.Ending {
 
 fn save_or_print(path: Path, edit state: State) {
   claim if succeeds { not state.file.is_behind(state.app.sheet.plan) } else { Console.print called }
+  claim before Console.print(text) { json.means(text, old state.app.sheet.plan) }
 
   state.file.save(path, state.app.sheet.plan) catch e {
     Console.print(json.encode(state.app.sheet.plan))
