@@ -4,6 +4,10 @@
 - **Should Space be part of a number too, as in `1 500`?** It's a command, so it enters the 1 and
   plays the walk, and 500 is then a number of its own. `1e3` likewise enters 1, exports, and begins
   a 3. Rule 8 is taken to mean what's typed up to a command's key.
+- **Is each hundredth of a move often enough for rule 2?** A shorter tip can be missed. With the
+  sample robot and a ground tolerance of 4 mm, lower LF and LR from a lift of 6° while LM rises to
+  12°. LM leaves just before they land, within one hundredth, and no tip is flagged. That's taken to
+  be fine, since the feet have barely moved by then.
 
 ## Rules that must always hold
 1. A pose is marked balanced only when the weight is inside the outline of the grounded feet.
@@ -24,7 +28,8 @@
 - A walk that tips, drags or is too fast is exported with a warning, since he may want to try it on
   a stand. Only a joint's limits can stop an export.
 - A foot drags when it and another grounded foot change their spacing by more than the slip
-  tolerance, which is 5 mm at first, counted from when both were down.
+  tolerance, which is 5 mm at first, counted from when both were down. A row is flagged only if the
+  spacing goes farther in its move, so holding still after a slide isn't dragging.
 - Every number is whole. Angles are from -180° to 180°, lengths are up to 10 m, and a row takes from
   1 ms to an hour. Weights, speeds and motor steps go up to a million.
 - Between two rows, every joint turns at a steady speed. That's checked at each hundredth of the way.
