@@ -178,6 +178,16 @@ test "a motor position with a comma is refused, and nothing is exported or saved
   })
 }
 
+test "a motor position with a space is refused, and nothing is exported or saved" with scenarios {
+  on_machine(() => {
+    program = start()
+    press(program, "\t" + "\x1b[B".repeat(10) + "1 500e", `"1 500": a whole number is needed`)
+    expect screen(program).contains("hip motor at 0°        1500 1500")
+    expect finish(program) == 0
+    expect read_file("motors.csv") is none and read_file("walk.json") is none
+  })
+}
+
 test "a walk with trouble is exported with a warning" with scenarios {
   on_machine(() => {
     press(start(), "45e", "but this walk still has trouble")
