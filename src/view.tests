@@ -539,6 +539,22 @@ test "in any cell, what's typed is stored as it was typed, or is refused and not
   }
 }
 
+// What people put between thousands or before decimals, in one country or another.
+const digit_marks = ".,'’·_ \u{a0}\u{202f}"
+
+test "in any cell, a mark between digits gets the number refused, and doesn't split it" (
+  cell: Cell,
+  before: i8,
+  after: u8,
+) {
+  var app = app_at(cell), expected = copy app
+  text = "{before}{each(digit_marks.char_list())}{after}"
+  _ = frame_after(edit app, text + "\r")
+  refusal = app.notice?.text else panic("{text} wasn't refused")
+  expected.warn(refusal)
+  expect refusal.contains(text) and app == expected
+}
+
 test "the key that tries to enter a refused number does nothing but say so" {
   key = each(all_keys.filter(key => key != backspace and not later_chars.contains(key)) + ["q"])
   var app = app_at(Cell { is_robot: each(false, true), downs: 1, rights: 1 }), expected = copy app
