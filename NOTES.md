@@ -1,8 +1,7 @@
 # Notes
 
 ## Open questions
-- **Should Space be part of a number too, as in `1 500`?** It's a command, so it enters the 1 and
-  plays the walk, and 500 is then a number of its own. `1e3` likewise enters 1, exports, and begins
+- **Should a letter that's a command be part of a number too?** `1e3` enters 1, exports, and begins
   a 3. Rule 8 is taken to mean what's typed up to a command's key.
 - **Is each hundredth of a move often enough for rule 2?** A shorter tip can be missed. With the
   sample robot and a ground tolerance of 4 mm, lower LF and LR from a lift of 6° while LM rises to
@@ -48,8 +47,8 @@
 - An export never replaces the walk's own file.
 - Moving on from a cell enters what was typed there. Ctrl-C and signals drop it.
 - When a number is refused, the cell keeps its value, what was typed is dropped, there's nothing new
-  to undo, and the key that tried to enter it does nothing else. If it has a point or a comma, the
-  message repeats it and asks for a whole number.
+  to undo, and the key that tried to enter it does nothing else. If it has a point, a comma or a
+  space, the message repeats it and asks for a whole number.
 - `a` enters what was typed in its own cell first. If another leg can't take that value, it stays
   in that cell, and no other leg changes.
 - A file that can't be read as a plan is left alone, and the program exits with 1.

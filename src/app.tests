@@ -30,6 +30,13 @@ test "what's outside the limits, or isn't a number, is refused with a reason" {
   expect app.cursor == Cursor {} and app.typed == ""
 }
 
+test "the walk doesn't play if the number before it is refused" {
+  var app = sample()
+  app.type_in(each("99", "12.5"))
+  app.run(:play)
+  expect app.notice?.is_warning == true and not app.is_playing
+}
+
 test "a nudge stops at the limit, but can bring back an angle that's past it" {
   var plan = Plan.sample()
   plan.rows[0].angles[0][0] = 47

@@ -6,9 +6,9 @@ pub data Refused { reason: Text }
 pub fn whole_number(typed: Str) -> Int {
   claim if succeeds { parsed_int(typed) == result }
 
-  if typed.has('.') or typed.has(',') {
+  if typed.has('.') or typed.has(',') or typed.has(' ') {
     fail Refused {
-      reason: "Can't take \"{typed}\": a whole number is needed, with no point or comma.",
+      reason: "Can't take \"{typed}\": a whole number is needed, with no point, comma or space.",
     }
   }
 

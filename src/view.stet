@@ -66,7 +66,7 @@ fn command_for(key: Key, is_typing: Bool) -> Command? {
     :tab => :switch_screen
     :char('.') if not is_typing => :step_forward
     :char(',') if not is_typing => :step_back
-    :char(' ') => :play
+    :char(' ') if not is_typing => :play
     :char('t') => :next_trouble
     :backspace => :erase
     :escape => :cancel

@@ -173,10 +173,11 @@ test "space plays the walk until another key is pressed" {
   expect app.cursor.row == 1 and app.cursor.percent == 15
 }
 
-test "space doesn't play if the number that it enters is refused" {
+test "space doesn't play while a number is being typed" {
   var app = App.new(Plan.sample()), session = ui.Session.new((80, 24))
-  press(edit session, edit app, each("99 ", "12.5 "), 3)
-  expect app.notice?.is_warning == true and app.cursor.percent == 0
+  keys = each("12 ", "99 ", "12.5 ")
+  press(edit session, edit app, keys, 3)
+  expect app.typed == keys and app.cursor.percent == 0
 }
 
 test "typing shows in the cell, and the keys edit the table" {
@@ -509,7 +510,7 @@ fn app_at(cell: Cell) -> App {
 }
 
 const first_chars = "0123456789-"
-const later_chars = "0123456789-.,/+;_xE°½"
+const later_chars = "0123456789-., /+;_xE°½"
 
 fn pick(chars: Str, choice: u8) -> Char { chars.char_list()[choice % chars.char_count()] }
 
