@@ -284,6 +284,12 @@ test "a stray key in a number gets it refused, and is ignored while nothing is t
   expect selected_after("+5\r") == "5" and selected_after("1x" + backspace + "2\r") == "12"
 }
 
+test "a slip for the minus sign gets the number refused, and doesn't leave it positive" {
+  text = each("_20", "−20", "–20")
+  expect plan_after(text + "\r") == Plan.sample()
+  expect screen_after(text + "\r").contains("Can't read {text} as a number.")
+}
+
 test "the help fits a small terminal, and keeps keys from the table" {
   expect screen_after("?").contains("arrows") and screen_after("?").contains("shin pointing down.")
   expect plan_after("?d]") == Plan.sample()
