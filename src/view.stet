@@ -54,6 +54,9 @@ pub fn show(edit app: App) {
 }
 
 fn command_for(key: Key, is_typing: Bool) -> Command? {
+  // No character is dropped, since the rest of its number would then be taken for another.
+  claim if key is :char(_) { result is not none }
+
   match key {
     :up => :move(:up)
     :down => :move(:down)

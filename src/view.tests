@@ -515,7 +515,7 @@ fn app_at(cell: Cell) -> App {
   app
 }
 
-const first_chars = "0123456789-"
+const first_chars = "0123456789-+_−x½"
 const later_chars = "0123456789-., /+;_xE°½"
 
 fn pick(chars: Str, choice: u8) -> Char { chars.char_list()[choice % chars.char_count()] }
