@@ -88,8 +88,7 @@ fn command_for(key: Key, is_typing: Bool) -> Command? {
     :char('e') => :export
     :char('?') => :help
     :char('q') => :quit
-    // Any other character joins a number that's begun. Left out, it would make that another number.
-    :char(char) if is_typing or char is '0'..='9' | '-' => :type_char(char)
+    :char(char) => :type_char(char)
     else => none
   }
 }

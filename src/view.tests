@@ -277,7 +277,7 @@ test "a point or a comma steps only while nothing is typed" {
   expect screen_after(".5").contains("5% of the way") and selected_after(".5\r") == "5"
 }
 
-test "a stray key in a number gets it refused, and is ignored while nothing is typed" {
+test "a stray key in a number gets it refused, but a plus sign may come first" {
   text = each("1/2", "6;5", "2+3", "6·5")
   expect plan_after(text + "\r") == Plan.sample()
   expect screen_after(text + "\r").contains("Can't read {text} as a number.")
