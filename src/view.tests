@@ -290,6 +290,14 @@ test "a slip for the minus sign gets the number refused, and doesn't leave it po
   expect screen_after(text + "\r").contains("Can't read {text} as a number.")
 }
 
+// What a terminal sends for a paste.
+fn pasted(text: Str) -> Text { "\x1b[200~{text}\x1b[201~" }
+
+test "a number can be pasted, in part or along with the end of its line" {
+  keys = each(pasted("-25"), "-" + pasted("2") + "5", pasted("-25\r\n"))
+  expect plan_after(keys + "\r").rows[0].angle(:left_front, :hip) == -25
+}
+
 test "the help fits a small terminal, and keeps keys from the table" {
   expect screen_after("?").contains("arrows") and screen_after("?").contains("shin pointing down.")
   expect plan_after("?d]") == Plan.sample()
