@@ -570,6 +570,38 @@ test "in any cell, a mark between digits gets the number refused, and doesn't sp
   expect refusal.contains(text) and app == expected
 }
 
+test "in any cell, it makes no difference which part of a number is pasted" (
+  cell: Cell,
+  first: u8,
+  later: List<u8>,
+) {
+  chars =
+    [pick(first_chars, first)] + later.first_items(5).map(choice => pick("0123456789-.,x½", choice))
+  parts = chars.map(char => "{char}")
+  from = each(0..parts.size)
+  to = each(from + 1..=parts.size)
+  keys = parts[..from].join("") + pasted(parts[from..to].join("")) + parts[to..].join("")
+
+  var by_paste = app_at(cell), by_keys = copy by_paste
+  _ = frame_after(edit by_paste, keys + "\r")
+  _ = frame_after(edit by_keys, parts.join("") + "\r")
+  expect by_paste == by_keys
+}
+
+test "whatever is pasted is only typed, and never obeyed" (cell: Cell, text: Text) {
+  var app = app_at(cell), expected = copy app
+  commands = all_keys.filter(key => not key.starts_with(escape)).join("")
+  _ = frame_after(edit app, pasted(commands + text.replace(escape, "")))
+  expect app.typed.starts_with(commands.trim_start())
+
+  app.run(:cancel)
+  expect app == expected
+}
+
+test "a dialog keeps a paste from the table" {
+  expect plan_after(each("c", "?") + pasted("25") + escape + "\r") == Plan.sample()
+}
+
 test "the key that tries to enter a refused number does nothing but say so" {
   key = each(all_keys.filter(key => key != backspace and not later_chars.contains(key)) + ["q"])
   var app = app_at(Cell { is_robot: each(false, true), downs: 1, rights: 1 }), expected = copy app
