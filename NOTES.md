@@ -46,6 +46,7 @@
   them, the export is refused.
 - An export never replaces the walk's own file.
 - Moving on from a cell enters what was typed there. Ctrl-C and signals drop it.
+- What's pasted is typed into the cell, without the blanks around it. None of it is a command.
 - When a number is refused, the cell keeps its value, what was typed is dropped, there's nothing new
   to undo, and the key that tried to enter it does nothing else. If it has a point, a comma or a
   space, the message repeats it and asks for a whole number.

@@ -46,8 +46,14 @@ pub fn show(edit app: App) {
   if app.is_playing and ui.every("playback", playback_tick) { app.step_forward() }
 
   ui.on_event(event => {
-    :key(key, :plain) = event else return false
-    app.run(command_for(key, is_typing: not app.typed.is_empty()) else return false)
+    match event {
+      :key(key, :plain) =>
+        app.run(command_for(key, is_typing: not app.typed.is_empty()) else return false)
+      // A cell that's copied from a spreadsheet comes with the end of its line.
+      :paste(text) => for char in text.trim().chars { app.run(:type_char(char)) }
+      else => return false
+    }
+
     if app.is_done { ui.quit() }
     true
   })
