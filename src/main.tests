@@ -1,4 +1,5 @@
 // These tests run the real main on a simulated machine, where waiting takes no time.
+import file_details
 import extra/tui
 import server/scenarios {
   HostProcess, becomes_true, main_host, read_file, run_command, start_command, wait, write_file,
@@ -246,6 +247,22 @@ test "an export never replaces the walk" with scenarios {
     before = read_file("walk.json")
     press(start("walk.json --out ./walk.json"), "e", "that would overwrite the walk")
     expect read_file("walk.json") == before
+  })
+}
+
+fn make_link(at: Path, target: Path) {
+  with FileControl = scenarios.SceneFileControl {} {
+    file_details.make_symlink(target, at) catch e { panic("{e}") }
+  }
+}
+
+test "an export doesn't take the place of a new walk through a link" with scenarios {
+  on_machine(() => {
+    make_link("motors.csv", "walk.json")
+    program = start()
+    press(program, "e", "that would overwrite the walk")
+    press(program, "-33\r", "-33")
+    expect finish(program) == 0 and saved_angle() == -33
   })
 }
 
