@@ -266,6 +266,47 @@ test "an export doesn't take the place of a new walk through a link" with scenar
   })
 }
 
+// Makes `name` lead to `target` through this many links, and returns the name that it ends at.
+fn lead_to(name: Path, target: Path, links: Int) -> Text {
+  if links == 1 { make_link(name, target) }
+  if links == 2 {
+    make_link(name, "{name}.link")
+    make_link("{name}.link", target)
+  }
+
+  if links == 0 { name.display() } else { target.display() }
+}
+
+test "an export is refused just when both names lead to one file, new or not" with scenarios {
+  on_machine(() => {
+    (walk_links, out_links) = (each(0..3), each(0..3))
+
+    // They end at one file, or each at its own.
+    common: Path = if walk_links == 0 {
+      "walk.json"
+    } else if out_links == 0 {
+      "motors.csv"
+    } else {
+      "a"
+    }
+
+    walk = lead_to("walk.json", if each(false, true) { common } else { "b" }, walk_links)
+    out = lead_to("motors.csv", if each(false, true) { common } else { "c" }, out_links)
+    if each(false, true) { write_file(walk, json.encode(Plan.sample())) }
+    before = read_file(walk)
+
+    program = start()
+    press(program, "e", if out == walk { "that would overwrite the walk" } else { "Exported 4" })
+    expect read_file(walk) == before
+    if out != walk {
+      expect read_file(out) is some(csv) and csv.starts_with("ms,")
+    }
+
+    press(program, "-33\r", "-33")
+    expect finish(program) == 0 and saved_angle() == -33
+  })
+}
+
 test "an export that can't be written says so" with scenarios {
   on_machine(() => press(start("walk.json --out missing/legs.csv"), "e", "Not exported"))
 }
