@@ -2,6 +2,7 @@
 //
 // Edits the walk of a six-legged robot on the terminal, and saves it in FILE as it changes.
 import cli
+import file_details { resolve_link }
 import io
 import json
 import screen_io { ScreenIo }
@@ -41,6 +42,14 @@ fn autosave(options: Options, edit state: State) {
   }
 }
 
+// Whether a save to `out` would land on the walk's file, which may not have been created yet.
+fn would_replace(out: Path, walk: Path) -> Bool {
+  if io.stat(walk) is not none { return io.is_same_file(out, walk) }
+
+  // `is_within` can compare missing files, but doesn't follow a link to one.
+  io.is_within(resolve_link(out), resolve_link(walk))
+}
+
 fn write_export(options: Options, edit app: App) {
   claim never uses files except [files.read, io.save]
 
@@ -54,8 +63,7 @@ fn write_export(options: Options, edit app: App) {
   csv = app.take_export() else return
   out: Path = if options.out is some(file) { file.path() } else { "motors.csv" }
   {
-    // `is_within` is what notices a plan's file that hasn't been created yet.
-    if io.is_same_file(out, options.file.path()) or io.is_within(out, options.file.path()) {
+    if would_replace(out, options.file.path()) {
       return app.warn(
         "Not exported: that would overwrite the walk. Choose another file with --out."
       )

@@ -33,9 +33,9 @@ fn finish(program: HostProcess) -> Int? {
 
 fn on_machine(scene: fn()) { scenarios.run(main, autostart: false, scene) }
 
-// The first angle in the file.
-fn saved_angle() -> Int? {
-  json.decode_saved<Plan>(try read_file("walk.json")).rows[0].angles[0][0] catch e { panic("{e}") }
+// The first angle in the file. `read_file` doesn't follow a link.
+fn saved_angle(file: Str = "walk.json") -> Int? {
+  json.decode_saved<Plan>(try read_file(file)).rows[0].angles[0][0] catch e { panic("{e}") }
 }
 
 test "a new file starts as the sample, and isn't written until something changes" with scenarios {
@@ -303,7 +303,7 @@ test "an export is refused just when both names lead to one file, new or not" wi
     }
 
     press(program, "-33\r", "-33")
-    expect finish(program) == 0 and saved_angle() == -33
+    expect finish(program) == 0 and saved_angle(walk) == -33
   })
 }
 
