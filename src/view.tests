@@ -68,6 +68,14 @@ test "the panel says how far inside the weight is, and which feet are up" {
   expect screen.contains("No trouble from here to row 3.")
 }
 
+test "the view from above shows a grounded foot when a raised one swings close to it" {
+  var plan = Plan.sample()
+  (plan.rows[1].angles[0], plan.rows[1].angles[1]) =
+    each(([25, 0, 0], [-45, 21, -30]), ([45, 0, 0], [-20, 21, -30]))
+  picture = screen_after(down, plan).cut_text("From above").1 else panic("it isn't drawn")
+  expect picture.count("●") == 3 and picture.contains("LF ●")
+}
+
 test "the panel explains each kind of trouble" {
   var plan = Plan.sample()
   plan.rows[3].ms = 70
