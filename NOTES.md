@@ -39,6 +39,8 @@
   barely balanced, and doesn't count as trouble.
 - The distance that's shown is the shortest one to the outline. With one foot down, or with all of
   the grounded feet in a line, the outline is that point or that stretch of line.
+- In the view from above, the weight's mark covers a foot in the same place, and a grounded foot
+  covers a raised one. A label moves to its foot's inner side, or is left out, if there's no room.
 - The fewest feet that explain a slide are blamed for it. If there's a tie, all of those are.
 - An angle that's typed or nudged past a limit is refused. One that gets there by a copy or a
   narrowed limit is kept and flagged, and can be moved back toward its limits.

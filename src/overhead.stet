@@ -57,16 +57,33 @@ pub fn draw(edit frame: Frame, stance: Stance, others: [Stance]) {
 
   draw_lines(edit frame, lens, outline.sides(stance.grounded_feet()), verdict)
 
-  for leg in Leg.all {
-    placed = stance.leg(leg)
-    (column, row) = lens.cell(placed.foot)
-    style = if placed.is_grounded { styles.heading } else { styles.in_the_air }
-    frame.put(if leg.is_left { column - 3 } else { column + 2 }, row, leg.label, styles.muted)
-    frame.put(column, row, styles.foot_mark(placed.is_grounded), style)
-  }
+  draw_feet(edit frame, lens, stance)
 
   (column, row) = lens.cell(stance.weight)
   frame.put(column, row, "+", Style { ..verdict, bold: true })
+}
+
+// Where feet share a cell, a grounded one is shown. A label covers no mark and no other label, so
+// it goes on its foot's inner side if it has to, and is left out if that's taken too.
+fn draw_feet(edit frame: Frame, lens: Lens, stance: Stance) {
+  grounded = stance.grounded_feet().map(foot => lens.cell(foot))
+  var taken = stance.legs.map(leg => lens.cell(leg.foot)) + [lens.cell(stance.weight)]
+  for leg in Leg.all {
+    placed = stance.leg(leg)
+    (column, row) = lens.cell(placed.foot)
+    if not placed.is_grounded and grounded.has((column, row)) { continue }
+    style = if placed.is_grounded { styles.heading } else { styles.in_the_air }
+    frame.put(column, row, styles.foot_mark(placed.is_grounded), style)
+
+    outward = if leg.is_left { -1 } else { 1 }
+    for side in [outward, -outward] {
+      cells = List.filled_by(label_room, i => (column + side * (i + 1), row))
+      if cells.any(cell => taken.has(cell)) { continue }
+      frame.put(if side < 0 { column - 3 } else { column + 2 }, row, leg.label, styles.muted)
+      taken += cells
+      break
+    }
+  }
 }
 
 fn draw_lines(edit frame: Frame, lens: Lens, lines: [(Point, Point)], style: Style) {
