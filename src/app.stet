@@ -6,7 +6,7 @@ import ./entry { Refused }
 import ./export
 import ./measures { Measure }
 import ./motion { Percent }
-import ./plan { LegCopy, Plan, is_same_but_for, max_ms }
+import ./plan { LegCopy, Plan, is_copied, is_same_but_for, max_ms }
 import ./review { is_clear }
 import ./robot { Joint, Leg }
 import ./sheet { Sheet }

@@ -107,6 +107,7 @@ fn App.start_copy(edit self) {
 // The copy is exact, even where the other leg's limits are narrower. The review flags those angles.
 fn App.copy_leg(edit self, how: LegCopy) {
   claim is_same_but_for(@sheet.plan, old @sheet.plan, how.to)
+  claim is_copied(@sheet.plan, old @sheet.plan, how)
 
   @copying = none
   @cursor.column = :angle(how.to, :hip)

@@ -33,15 +33,7 @@ pub data LegCopy { from: Leg, to: Leg, delay: Size = 0, is_mirrored: Bool = fals
 // A leg can be copied onto itself, to shift or mirror it.
 pub fn Plan.copy_leg(edit self, how: LegCopy) {
   claim is_same_but_for(self, old self, how.to)
-
-  // What the one leg did in a row, the other does `delay` rows later, going round past the end.
-  claim every at in 0..@rows.size {
-    follows(
-      @rows[at].angles[Int(how.to)],
-      (old @rows)[(at - how.delay).floor_mod(@rows.size)].angles[Int(how.from)],
-      how.is_mirrored,
-    )
-  }
+  claim is_copied(self, old self, how)
 
   before = copy @rows
   @rows = List.filled_by(before.size, at => {
@@ -50,6 +42,17 @@ pub fn Plan.copy_leg(edit self, how: LegCopy) {
     row.angles[Int(how.to)] = if how.is_mirrored { mirrored(source) } else { source }
     row
   })
+}
+
+// What the one leg did in a row, the other does `delay` rows later, going round past the end.
+pub spec fn is_copied(plan: Plan, was: Plan, how: LegCopy) -> Bool {
+  plan.rows.size == was.rows.size and every at in 0..plan.rows.size {
+    follows(
+      plan.rows[at].angles[Int(how.to)],
+      was.rows[(at - how.delay).floor_mod(plan.rows.size)].angles[Int(how.from)],
+      how.is_mirrored,
+    )
+  }
 }
 
 pub spec fn is_same_but_for(plan: Plan, was: Plan, changed: Leg) -> Bool {
