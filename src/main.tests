@@ -56,6 +56,16 @@ test "a change is saved within a moment, and is there the next time" with scenar
   })
 }
 
+test "a change to the robot alone is saved within a moment too" with scenarios {
+  on_machine(() => {
+    first = start()
+    press(first, "\t33\r", "hip length, mm           33")
+    wait(500ms)
+    first.signal(:kill)
+    press(start(), "\t", "hip length, mm           33")
+  })
+}
+
 test "the last change is saved however the program is stopped" with scenarios {
   on_machine(() => {
     program = start()

@@ -45,7 +45,8 @@ pub fn PlanFile.save(edit self, path: Path, plan: Plan) {
   // The plan counts as saved only if it was already, or the file has been updated without a
   // failure.
   claim @is_behind(plan) == fails
-  claim if succeeds and (old self).is_behind(plan) { io.update returned _ }
+  claim if succeeds { @saved == plan }
+  claim if succeeds and old @saved != plan { io.update returned _ }
 
   if not @is_behind(plan) { return }
   @saved = none
