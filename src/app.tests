@@ -58,6 +58,39 @@ test "a row's time is at least 1 ms, and the flags follow it" {
   expect app.notice?.text == "A move of 1 ms can't be halved."
 }
 
+test "an edit of the walk changes the cell or the row that's selected, and no other" {
+  var app = sample(), expected = Plan.sample()
+  row = each(0..4)
+  for _ in 0..row { app.run(:move(:down)) }
+  match each(0..5) {
+    0 => {
+      app.run(:move(:first))
+      app.enter("33")
+      expected.rows[row].ms = 33
+    }
+    1 => {
+      joint = each(0..18)
+      for _ in 0..joint { app.run(:move(:right)) }
+      app.enter("33")
+      expected.rows[row].angles[joint / 3][joint % 3] = 33
+    }
+    2 => {
+      app.run(:repeat_row)
+      expected.repeat_row(row)
+    }
+    3 => {
+      app.run(:split_row)
+      expected.split_row(row)
+    }
+    else => {
+      app.run(:remove_row)
+      expected.remove_row(row)
+    }
+  }
+
+  expect app.sheet.plan == expected
+}
+
 test "the only row can't be deleted" {
   var app = sample()
   app.run(:move(:up))

@@ -22,6 +22,17 @@ test "the front is up, the left is left, and only grounded feet are filled in" {
   expect lines.join("").count("●") == 3 and lines.join("").count("○") == 3
 }
 
+test "the outline goes round the grounded feet alone" {
+  // In this row it's a triangle that points to the right middle foot, well clear of the others.
+  lines = picture(Plan.sample(), 1, (30, 10))
+  for label in ["○ RF", "○ RR"] {
+    right_half = lines[place(lines, label).1].char_list()[15..]
+    expect not right_half.any(char => char is '⠁'..='⣿')
+  }
+
+  expect lines[place(lines, "● RM").1].char_list().any(char => char is '⠁'..='⣿')
+}
+
 test "a weight beyond the feet is still in the picture" {
   var plan = Plan.sample()
   plan.robot.weight_x = 400

@@ -68,11 +68,19 @@ test "the panel says how far inside the weight is, and which feet are up" {
   expect screen.contains("No trouble from here to row 3.")
 }
 
+// The screen from the top of the view from above, which is below the table's marks for the feet.
+fn from_above(screen: Str) -> Text { screen.cut_text("From above").1 else panic("it isn't drawn") }
+
+test "the view from above follows the steps between rows" {
+  expect from_above(screen_after("")).count("●") == 6
+  expect from_above(screen_after(".".repeat(10))).count("●") == 3
+}
+
 test "the view from above shows a grounded foot when a raised one swings close to it" {
   var plan = Plan.sample()
   (plan.rows[1].angles[0], plan.rows[1].angles[1]) =
     each(([25, 0, 0], [-45, 21, -30]), ([45, 0, 0], [-20, 21, -30]))
-  picture = screen_after(down, plan).cut_text("From above").1 else panic("it isn't drawn")
+  picture = from_above(screen_after(down, plan))
   expect picture.count("●") == 3 and picture.contains("LF ●")
 }
 
