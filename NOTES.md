@@ -1,12 +1,26 @@
 # Notes
 
 ## Open questions
-- **Should a letter that's a command be part of a number too?** `1e3` enters 1, exports, and begins
-  a 3. Rule 8 is taken to mean what's typed up to a command's key.
-- **Is each hundredth of a move often enough for rule 2?** A shorter tip can be missed. With the
-  sample robot and a ground tolerance of 4 mm, lower LF and LR from a lift of 6° while LM rises to
-  12°. LM leaves just before they land, within one hundredth, and no tip is flagged. That's taken to
-  be fine, since the feet have barely moved by then.
+- **Should a command's letter be refused while a number is being typed?** Today it enters the number
+  and does its job, so that `62a` and `-9e` work. But `20deg` enters 20, deletes the row and exports
+  the shorter walk, whose message replaces the one about the row. And `1e3` for a motor's position
+  at 0° exports it as 1, and begins a 3. Rule 8 is taken to mean what's typed up to a command's key.
+  The alternative is to need Enter or an arrow before any letter.
+- **Should a thin margin between rows be pointed out in the table?** With the sample's center 58 mm
+  forward, every row says `ok 17` or more and the title says "no trouble", but the weight passes
+  0.2 mm from the outline in mid-step. The yellow shows only while stepping or playing through that
+  moment. The alternative is a word such as `thin` in the row, which `t` would go to.
+- **Is each hundredth of a move often enough for rules 2 and 5?** It's taken to be, since a foot
+  barely moves in that time. Smaller steps would miss less, and make every edit slower. In both of
+  these cases with the sample robot, `h` makes the flag appear:
+  - With a ground tolerance of 4 mm, lower LF and LR from a lift of 6° while LM rises to 12°. LM
+    leaves just before they land, within one hundredth, and no tip is flagged.
+  - With the other legs at 0°, swing the LM hip from -45° to 45° while its lift rises from 0° to
+    55°. Its spacing changes by 5.5 mm before it leaves the ground, and no drag is flagged.
+- **Should quitting check that the file is still there?** If another program removes or replaces it
+  after the last save, and nothing more is edited, the program exits with 0 and says nothing. Rule 7
+  is taken to be met by that save. The alternative is to write a missing file again, and to print
+  the plan if the file has changed.
 
 ## Rules that must always hold
 1. A pose is marked balanced only when the weight is inside the outline of the grounded feet.
@@ -32,6 +46,7 @@
 - Every number is whole. Angles are from -180° to 180°, lengths are up to 10 m, and a row takes from
   1 ms to an hour. Weights, speeds and motor steps go up to a million.
 - Between two rows, every joint turns at a steady speed. That's checked at each hundredth of the way.
+- Playing takes 0.8 s for every move, whatever its `ms`.
 - The robot rests on its lowest foot, knee or hip. A foot within the ground tolerance of that height,
   which is 2 mm at first, is grounded.
 - The center of weight combines the body's weight with each leg's, which is counted at its knee.
@@ -46,7 +61,7 @@
   narrowed limit is kept and flagged, and can be moved back toward its limits.
 - A position is the nearest step within the limits. If they're so close that no step is between
   them, the export is refused.
-- An export never replaces the walk's own file.
+- An export never replaces the walk's own file, even through a link or before it's first saved.
 - Moving on from a cell enters what was typed there. Ctrl-C and signals drop it.
 - What's pasted is typed into the cell, without the blanks around it. None of it is a command.
 - When a number is refused, the cell keeps its value, what was typed is dropped, there's nothing new
