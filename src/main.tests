@@ -199,6 +199,44 @@ test "a motor position with a space is refused, and nothing is exported or saved
   })
 }
 
+test "a unit after an angle is refused, and no row is deleted or exported" with scenarios {
+  on_machine(() => {
+    program = start()
+    press(program, "20deg\r", "Can't read 20deg as a number.")
+    expect screen(program).contains("4 rows in 800 ms") and screen(program).contains("1 200│ -11")
+    press(program, "u", "There's nothing to undo.")
+    expect finish(program) == 0
+    expect read_file("motors.csv") is none and read_file("walk.json") is none
+  })
+}
+
+test "a unit or an exponent in a measure is refused, and a works after Enter" with scenarios {
+  on_machine(() => {
+    program = start()
+    press(program, "\t\x1b[B6cm\r", "Can't read 6cm as a number.")
+    press(program, "\x1b[B".repeat(9) + "1e3\r", "Can't read 1e3 as a number.")
+    expect screen(program).contains("hip motor at 0°        1500 1500")
+    press(program, "\x1b[A".repeat(9), "thigh length, mm         55   55")
+    press(program, "62\ra", "thigh length, mm         62   62   62   62   62   62")
+    expect finish(program) == 0 and read_file("motors.csv") is none
+  })
+}
+
+test "quit, nudge and help are typed in mid-number, and work once it's entered" with scenarios {
+  on_machine(() => {
+    program = start()
+    press(program, "5q]?", "5q]?_")
+    typing = screen(program)
+    keys = typing.lines()[23]
+    expect not typing.contains("Help")
+    expect keys.contains("Enter") and keys.contains("Esc") and not keys.contains("q")
+
+    press(program, "\x7f\x7f\x7f\r", "1 200│   5")
+    press(program, "]", "1 200│   6")
+    expect finish(program) == 0 and saved_angle() == 6
+  })
+}
+
 test "a walk with trouble is exported with a warning" with scenarios {
   on_machine(() => {
     press(start(), "45e", "but this walk still has trouble")
