@@ -101,6 +101,16 @@ pub fn App.run(edit self, command: Command) {
     @exported is some(text) and export.is_export_of(text, old @sheet.plan)
   }
 
+  // Typing doesn't touch the walk, the robot or the export.
+  claim if command is :type_char(char) {
+    identical(self, App {
+      ..old self,
+      typed: "{old @typed}{char}",
+      is_playing: false,
+      notice: none,
+    })
+  }
+
   @is_playing = command is :play and not @is_playing
   @notice = none
   @obey(command) catch refused {

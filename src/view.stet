@@ -63,6 +63,9 @@ fn command_for(key: Key, is_typing: Bool) -> Command? {
   // No character is dropped, since the rest of its number would then be taken for another.
   claim if key is :char(_) { result is not none }
 
+  // Once anything is typed, no character is a command, so a unit after a number does no harm.
+  claim if is_typing and key is :char(char) { result == :type_char(char) }
+
   match key {
     :up => :move(:up)
     :down => :move(:down)

@@ -570,6 +570,33 @@ test "in any cell, what's typed is stored as it was typed, or is refused and not
   }
 }
 
+const printable_ascii = List.filled_by(95, i => "{Char(u8(32 + i))}")
+
+test "in any cell, every printable character joins what's typed, and does nothing else" (
+  cell: Cell,
+  first: u8,
+  other: Char,
+) {
+  var app = app_at(cell), expected = copy app
+  var text = "{pick(first_chars, first)}{printable_ascii.join("")}"
+  if not other.is_unsafe_to_print() and other >= ' ' { text.push_char(other) }
+  _ = frame_after(edit app, text)
+  expect app.typed == text
+
+  _ = frame_after(edit app, escape)
+  expect app == expected
+}
+
+test "while something is typed, the line of keys offers none that would only be typed" (
+  cell: Cell,
+) {
+  var app = app_at(cell)
+  usual = frame_after(edit app, "").text()
+  expect frame_after(edit app, each("5", "x")).text().lines()[23].trim()
+    == "Enter sets it  Esc drops it  Backspace erases"
+  expect frame_after(edit app, each(escape, backspace)).text() == usual
+}
+
 // What people put between thousands or before decimals, in one country or another.
 const digit_marks = ".,'’·_ \u{a0}\u{202f}"
 
