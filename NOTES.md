@@ -1,11 +1,6 @@
 # Notes
 
 ## Open questions
-- **Should a command's letter be refused while a number is being typed?** Today it enters the number
-  and does its job, so that `62a` and `-9e` work. But `20deg` enters 20, deletes the row and exports
-  the shorter walk, whose message replaces the one about the row. And `1e3` for a motor's position
-  at 0° exports it as 1, and begins a 3. Rule 8 is taken to mean what's typed up to a command's key.
-  The alternative is to need Enter or an arrow before any letter.
 - **Should a thin margin between rows be pointed out in the table?** With the sample's center 58 mm
   forward, every row says `ok 17` or more and the title says "no trouble", but the weight passes
   0.2 mm from the outline in mid-step. The yellow shows only while stepping or playing through that
@@ -33,6 +28,8 @@
 8. A number that I type is stored just as I typed it, or I'm told that it was refused and nothing
    changes.
 9. A distance that's shown for the weight is its distance to the outline of the grounded feet.
+10. No printable character that I type in the middle of a number changes my walk or my robot, or
+    writes an export.
 
 ## Other rules
 - A leg has three joints: a hip that swings it sideways, a lift that raises the thigh, and a knee.
@@ -63,12 +60,12 @@
   them, the export is refused.
 - An export never replaces the walk's own file, even through a link or before it's first saved.
 - Moving on from a cell enters what was typed there. Ctrl-C and signals drop it.
+- While something is typed, the line of keys offers just Enter, Esc and Backspace.
 - What's pasted is typed into the cell, without the blanks around it. None of it is a command.
 - When a number is refused, the cell keeps its value, what was typed is dropped, there's nothing new
   to undo, and the key that tried to enter it does nothing else. If it has a point, a comma or a
   space, the message repeats it and asks for a whole number.
-- `a` enters what was typed in its own cell first. If another leg can't take that value, it stays
-  in that cell, and no other leg changes.
+- If some leg can't take the value that `a` gives it, no leg changes.
 - A file that can't be read as a plan is left alone, and the program exits with 1.
 - If another program changes the file, it isn't overwritten. A failed save stays on the screen and is
   tried again. If it still fails at the end, the plan is printed and the program exits with 1.

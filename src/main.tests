@@ -166,10 +166,10 @@ test "it says so if there's no terminal or no file" with scenarios {
   })
 }
 
-test "e exports the motor positions, with a number that's still being typed" with scenarios {
+test "e exports the motor positions, with a number that has just been entered" with scenarios {
   on_machine(() => {
     (arguments, name) = each(("walk.json", "motors.csv"), ("walk.json --out legs.csv", "legs.csv"))
-    press(start(arguments), "-9e", "Exported 4 rows to {name}.")
+    press(start(arguments), "-9\re", "Exported 4 rows to {name}.")
     lines = (read_file(name) else panic("it wasn't written")).lines().map(line => Text(line))
     expect lines.size == 5 and lines[1].starts_with("200,1400,1489,1600,")
   })
@@ -178,7 +178,7 @@ test "e exports the motor positions, with a number that's still being typed" wit
 test "a motor position with a comma is refused, and nothing is exported or saved" with scenarios {
   on_machine(() => {
     program = start()
-    press(program, "\t" + "\x1b[B".repeat(10) + "1,500e", `"1,500": a whole number is needed`)
+    press(program, "\t" + "\x1b[B".repeat(10) + "1,500\r", `"1,500": a whole number is needed`)
     expect screen(program).contains("hip motor at 0°        1500 1500")
     expect read_file("motors.csv") is none
 
@@ -192,7 +192,7 @@ test "a motor position with a comma is refused, and nothing is exported or saved
 test "a motor position with a space is refused, and nothing is exported or saved" with scenarios {
   on_machine(() => {
     program = start()
-    press(program, "\t" + "\x1b[B".repeat(10) + "1 500e", `"1 500": a whole number is needed`)
+    press(program, "\t" + "\x1b[B".repeat(10) + "1 500\r", `"1 500": a whole number is needed`)
     expect screen(program).contains("hip motor at 0°        1500 1500")
     expect finish(program) == 0
     expect read_file("motors.csv") is none and read_file("walk.json") is none
@@ -239,7 +239,7 @@ test "quit, nudge and help are typed in mid-number, and work once it's entered" 
 
 test "a walk with trouble is exported with a warning" with scenarios {
   on_machine(() => {
-    press(start(), "45e", "but this walk still has trouble")
+    press(start(), "45\re", "but this walk still has trouble")
     expect read_file("motors.csv") is not none
   })
 }
@@ -255,7 +255,7 @@ test "each kind of trouble is enough for the warning" with scenarios {
 test "an export is of the walk as it was, even if more keys arrive along with e" with scenarios {
   on_machine(() => {
     program = start()
-    program.type_text("45eu")
+    program.type_text("45\reu")
     expect finish(program) == 0
     csv = read_file("motors.csv") else panic("it wasn't written")
     expect csv.lines()[1].starts_with("200,2000,")
@@ -284,7 +284,7 @@ test "an angle outside its limits leaves the last export as it was" with scenari
   on_machine(() => {
     write_file("motors.csv", "before")
     program = start()
-    press(program, "\t" + "\x1b[B".repeat(8) + "10e", "LF hip is outside its limits in row 3.")
+    press(program, "\t" + "\x1b[B".repeat(8) + "10\re", "LF hip is outside its limits in row 3.")
     expect screen(program).contains("Row 3") and read_file("motors.csv") == "before"
   })
 }

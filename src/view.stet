@@ -76,13 +76,14 @@ fn command_for(key: Key, is_typing: Bool) -> Command? {
     :home => :move(:first)
     :end => :move(:last)
     :tab => :switch_screen
-    :char('.') if not is_typing => :step_forward
-    :char(',') if not is_typing => :step_back
-    :char(' ') if not is_typing => :play
-    :char('t') => :next_trouble
     :backspace => :erase
     :escape => :cancel
     :enter => :enter
+    :char(char) if is_typing => :type_char(char)
+    :char('.') => :step_forward
+    :char(',') => :step_back
+    :char(' ') => :play
+    :char('t') => :next_trouble
     :char(']') => :nudge(1)
     :char('[') => :nudge(-1)
     :char('}') => :nudge(10)
@@ -170,12 +171,13 @@ fn status_line(app: App) {
     ui.label("{app.typed}_  {about_cell(app)}", style: styles.heading)
   }
 
-  ui.label(hints(app.cursor.screen), style: styles.muted)
+  ui.label(hints(app.cursor.screen, is_typing: not app.typed.is_empty()), style: styles.muted)
 }
 
-table hints(screen: Screen) -> Str {
-  :walk  => "Tab robot  0-9 type  [ ] nudge  c copy leg  t trouble  e export  ? help  q quit"
-  :robot => "Tab walk  0-9 type  [ ] nudge  a same for all legs  u undo  ? help  q quit"
+table hints(screen: Screen, is_typing: Bool) -> Str {
+  _      | true  => "Enter sets it  Esc drops it  Backspace erases"
+  :walk  | false => "Tab robot  0-9 type  [ ] nudge  c copy leg  t trouble  e export  ? help  q quit"
+  :robot | false => "Tab walk  0-9 type  [ ] nudge  a same for all legs  u undo  ? help  q quit"
 }
 
 fn about_cell(app: App) -> Text {

@@ -267,8 +267,8 @@ test "rows can't be changed from the robot's screen" {
 }
 
 test "a length with a point is refused, for one leg or for all" {
-  keys = "\t" + down + "62.5" + each("\r", "a")
-  expect plan_after(keys) == Plan.sample()
+  keys = "\t" + down + "62.5\r"
+  expect plan_after(keys + each("", "a")) == Plan.sample()
   expect screen_after(keys).contains(`Can't take "62.5": a whole number is needed`)
   expect screen_after(keys + "u").contains("There's nothing to undo.")
 }
@@ -540,7 +540,7 @@ fn app_at(cell: Cell) -> App {
 }
 
 const first_chars = "0123456789-+_−x½"
-const later_chars = "0123456789-., /+;_xE°½"
+const later_chars = "0123456789-., /+;_xE°½deq]"
 
 fn pick(chars: Str, choice: u8) -> Char { chars.char_list()[choice % chars.char_count()] }
 
@@ -646,7 +646,7 @@ test "a dialog keeps a paste from the table" {
 }
 
 test "the key that tries to enter a refused number does nothing but say so" {
-  key = each(all_keys.filter(key => key != backspace and not later_chars.contains(key)) + ["q"])
+  key = each(all_keys.filter(key => key != backspace and not printable_ascii.has(key)))
   var app = app_at(Cell { is_robot: each(false, true), downs: 1, rights: 1 }), expected = copy app
   _ = frame_after(edit app, each("99999", "-", "2.5") + key)
   expected.warn(app.notice?.text else panic("it wasn't refused"))
