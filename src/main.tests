@@ -244,6 +244,17 @@ test "a walk with trouble is exported with a warning" with scenarios {
   })
 }
 
+test "a thin walk is exported as it is, with a warning" with scenarios {
+  on_machine(() => {
+    program = start()
+    press(program, "e", "Exported 4 rows to motors.csv.")
+    untouched = read_file("motors.csv")
+    write_file("motors.csv", "before")
+    press(program, "\t" + "\x1b[A".repeat(4) + "58\te", "but this walk still has trouble.")
+    expect read_file("motors.csv") == untouched
+  })
+}
+
 test "each kind of trouble is enough for the warning" with scenarios {
   on_machine(() => {
     faults = each(Faults { tip: true }, Faults { drag: true }, Faults { fast: true })

@@ -421,6 +421,44 @@ test "with a foot tucked in, a weight near the outline is still pointed out" {
   expect style_of(frame_after(edit app, tuck_in + center_at(0, left)), expected) == style
 }
 
+test "a walk that all but tips in mid-step is thin, and t goes to the closest moments" {
+  keys = center_at(58, 0)
+  screen = screen_after(keys)
+  expect words_in_table(screen) == ["", "thin", "", "thin"] and screen.count("ok 17   thin") == 2
+  expect screen.contains("trouble in 2 rows")
+
+  (first, second) = (screen_after(keys + "t"), screen_after(keys + "tt"))
+  expect first.contains("90% of the way from row 2 to 3")
+  expect first.contains("Only 0.2 mm inside 90% of the way to row 3.")
+  expect second.contains("90% of the way from row 4 to 1")
+}
+
+test "a row is thin at 4.8 mm, and not at 5.4" {
+  expect screen_after(center_at(49, 0)).contains("no trouble")
+  screen = screen_after(center_at(50, 0) + down)
+  expect words_in_table(screen) == ["", "thin", "", "thin"]
+  expect screen.contains("Only 4.8 mm inside 90% of the way to row 3.")
+}
+
+test "a row that tips isn't thin as well" {
+  screen = screen_after(center_at(59, 0) + "t")
+  expect words_in_table(screen) == ["", "tip", "", "tip"]
+  expect screen.contains("88% of the way from row 2 to 3") and not screen.contains("Only")
+}
+
+test "a row that's thin and too fast counts once, and its troubles begin with thin" {
+  screen = screen_after(center_at(58, 0) + up + "\x1b[H60\r")
+  expect words_in_table(screen)[3] == "thin fast" and screen.contains("trouble in 2 rows")
+  (before, after) = screen.cut_text("Only 0.2 mm inside 90% of the way to row 1.")
+  expect not before.contains(" needs ") and after?.contains(" needs ") == true
+}
+
+test "a robot that stands still on a thin margin is thin in its own row" {
+  screen = screen_after("d{down}dd" + center_at(82, 0) + each("", ".t"))
+  expect screen.contains("ok 3    thin") and screen.contains("trouble in 1 row")
+  expect screen.contains("Row 1") and screen.contains("Only 3.1 mm inside in this row.")
+}
+
 test "a warning is in red, and other news in green" {
   (keys, text, style) =
     each(("99\r", "99 is outside", styles.bad), ("t", "No row has", styles.good))
