@@ -3,7 +3,7 @@ import ./drag
 import ./motion { Percent, next_row, stance_during }
 import ./plan { Plan, Row }
 import ./robot { Joint, Leg, per_joint, per_leg }
-import ./stance { Stance, is_over_its_feet }
+import ./stance { Stance, is_over_its_feet, is_well_inside }
 
 // A flag for each joint of each leg.
 pub type JointFlags = [[Bool; 3]; 6]
@@ -42,6 +42,11 @@ pub fn review(plan: Plan) -> List<Review> {
   }
 
   claim every at in 0..plan.rows.size { is_first_tip(result[at].tips_at, plan, at) }
+
+  // No row passes as having no trouble if the weight comes near the outline at any moment.
+  claim every at in 0..plan.rows.size, percent in 0..100 {
+    if is_clear(result[at]) { is_well_inside(stance_during(plan, at, percent)) }
+  }
 
   claim every at in 0..plan.rows.size { result[at].dragging == drag.dragging_feet(plan)[at] }
 

@@ -139,6 +139,11 @@ pub fn Stance.is_balanced(self) -> Bool {
   outline.surrounds(@grounded_feet(), @weight)
 }
 
+// The weight is at least 5 mm inside the outline.
+pub spec fn is_well_inside(stance: Stance) -> Bool {
+  is_over_its_feet(stance) and stance.margin() is some(margin) and margin >= 5.0
+}
+
 // Millimeters from the weight to the outline, on either side. It's none if no foot is grounded.
 pub fn Stance.margin(self) -> F64? {
   claim if is_over_its_feet(self) { result is not none }

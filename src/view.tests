@@ -563,6 +563,59 @@ test "every distance that's shown is to the outline, and the warning goes by it"
   }
 }
 
+// How far inside the outline the weight is at each hundredth of a move, in millimeters, by the slow
+// model. It's none if the weight ever isn't inside.
+fn margins_during(plan: Plan, at: Size) -> List<F64>? {
+  var margins = List<F64>()
+  for percent in 0..100 {
+    stance = motion.stance_during(plan, at, percent)
+    if not stance.is_balanced() { return none }
+    shortest = try outline_model.shortest_distance(stance.grounded_feet(), stance.weight)
+    margins.push(shortest / 1000.0)
+  }
+
+  margins
+}
+
+type Tweak = Int where -3 <= it <= 3
+
+test "whichever way the weight is moved, a row is thin or tips just when the model says so" (
+  heading: robot.Angle,
+  tweaks: List<(Leg, Joint, Tweak)>,
+) {
+  var plan = Plan.sample()
+  for i, (leg, joint, by) in tweaks.first_items(8) {
+    plan.rows[i % 4].angles[Int(leg)][Int(joint)] += by
+  }
+
+  for distance in 40..=120 by 8 {
+    plan.robot.weight_x =
+      (F64(distance) * F64(heading).to_radians().cos()).to_int() else panic("it's small")
+    plan.robot.weight_y =
+      (F64(distance) * F64(heading).to_radians().sin()).to_int() else panic("it's small")
+    var app = App.new(plan)
+    for at in 0..4 {
+      screen = frame_after(edit app, if at == 0 { "" } else { down }).text()
+      (line, margins) = (screen.lines()[3 + at], margins_during(plan, at) else [])
+      is_thin = margins.any(margin => margin < 5.0)
+      expect line.contains("tip") == margins.is_empty()
+      expect line.contains("thin") == is_thin and screen.contains("Only ") == is_thin
+      if not is_thin { continue }
+
+      percent = margins.find_where(margin => margins.all(other => margin < other + 1e-9))
+        else panic("one is the least")
+      moment = if percent == 0 {
+        Text("in this row")
+      } else {
+        "{percent}% of the way to row {(at + 1) % 4 + 1}"
+      }
+
+      expect screen.contains(" mm inside {moment}.")
+      expect (number_after(screen, "Only ") - margins[percent]).abs() < 0.0501
+    }
+  }
+}
+
 // A cell of either screen, by the keys that reach it.
 type Cell { is_robot: Bool, downs: Downs, rights: Rights }
 type Downs = Int where 0 <= it <= 26
