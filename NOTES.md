@@ -1,10 +1,6 @@
 # Notes
 
 ## Open questions
-- **Should a thin margin between rows be pointed out in the table?** With the sample's center 58 mm
-  forward, every row says `ok 17` or more and the title says "no trouble", but the weight passes
-  0.2 mm from the outline in mid-step. The yellow shows only while stepping or playing through that
-  moment. The alternative is a word such as `thin` in the row, which `t` would go to.
 - **Is each hundredth of a move often enough for rules 2 and 5?** It's taken to be, since a foot
   barely moves in that time. Smaller steps would miss less, and make every edit slower. In both of
   these cases with the sample robot, `h` makes the flag appear:
@@ -30,13 +26,15 @@
 9. A distance that's shown for the weight is its distance to the outline of the grounded feet.
 10. No printable character that I type in the middle of a number changes my walk or my robot, or
     writes an export.
+11. A row is flagged `tip` or `thin` exactly when, at some hundredth of its move, the weight isn't at
+    least 5 mm inside the outline.
 
 ## Other rules
 - A leg has three joints: a hip that swings it sideways, a lift that raises the thigh, and a knee.
 - A motor position is a straight-line function of the angle, which the user gives for each motor.
   The default suits a hobby servo's pulse in microseconds.
-- A walk that tips, drags or is too fast is exported with a warning, since he may want to try it on
-  a stand. Only a joint's limits can stop an export.
+- A walk that tips, is thin, drags or is too fast is exported with a warning, since he may want to
+  try it on a stand. Only a joint's limits can stop an export.
 - A foot drags when it and another grounded foot change their spacing by more than the slip
   tolerance, which is 5 mm at first, counted from when both were down. A row is flagged only if the
   spacing goes farther in its move, so holding still after a slide isn't dragging.
@@ -48,7 +46,9 @@
   which is 2 mm at first, is grounded.
 - The center of weight combines the body's weight with each leg's, which is counted at its knee.
 - A weight that's exactly on the outline tips. One that's less than 5 mm inside is shown in yellow as
-  barely balanced, and doesn't count as trouble.
+  barely balanced. Its pose is still `ok`, and its row is `thin` unless it tips.
+- `thin` goes by the distance before it's rounded, so 4.96 mm is thin, and is shown as "Only 5.0 mm".
+  The word is in yellow, like `drag` and `fast`, unless the row has `limit` too.
 - The distance that's shown is the shortest one to the outline. With one foot down, or with all of
   the grounded feet in a line, the outline is that point or that stretch of line.
 - In the view from above, the weight's mark covers a foot in the same place, and a grounded foot

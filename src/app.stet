@@ -215,12 +215,12 @@ fn App.step(edit self, percent: Int) {
   @cursor = Cursor { ..@cursor, row: place / 100, percent: place % 100 }
 }
 
-// If the trouble is that it tips between two rows, this goes to the moment when it does.
+// If a row tips or is thin, this goes to the moment when it tips or comes closest.
 fn App.go_to_next_trouble(edit self) {
   var places = List<(Size, Percent)>()
   for row, found in @sheet.reviews {
     if found.has_trouble() {
-      places.push((row, if found.is_balanced { found.tips_at else 0 } else { 0 }))
+      places.push((row, if found.balance is :tips(moment) | :thin(moment, _) { moment } else { 0 }))
     }
   }
 

@@ -1,11 +1,9 @@
 // Says in words what the review found.
+import ./motion { Percent }
 import ./plan { Plan }
-import ./review { Review, is_any_flagged, is_clear }
+import ./review { Review, is_any_flagged, is_clear, thin_margin }
 import ./robot { Leg }
 import ./stance { Stance, is_over_its_feet }
-
-// A real robot won't stand on a margin that's this thin, in millimeters, so it's pointed out.
-const thin_margin = 5.0
 
 pub fn is_barely_balanced(stance: Stance) -> Bool {
   stance.is_balanced() and stance.margin() is some(margin) and margin < thin_margin
@@ -59,24 +57,28 @@ pub fn summary(reviews: [Review]) -> Text {
 pub fn trouble_words(found: Review) -> Text {
   claim result.is_empty() == is_clear(found)
   claim result.contains("limit") == is_any_flagged(found.outside_limits)
-  claim result.contains("tip") == (not found.is_balanced or found.tips_at is not none)
+  claim result.contains("tip") == (found.balance is :tips(_))
+  claim result.contains("thin") == (found.balance is :thin(_, _))
   claim result.contains("drag") == (found.dragging.size > 0)
   claim result.contains("fast") == is_any_flagged(found.too_fast)
 
   kinds: [(Bool, Str)] = [
     (found.breaks_limits(), "limit"),
     (found.tips(), "tip"),
+    (found.is_thin(), "thin"),
     (found.drags(), "drag"),
     (found.is_too_fast(), "fast"),
   ]
   words = kinds.filter(kind => kind.0).map(kind => kind.1).join(" ")
   prove words.contains("tip") == kinds[1].0
-      and words.contains("drag") == kinds[2].0
-      and words.contains("fast") == kinds[3].0 by {
+      and words.contains("thin") == kinds[2].0
+      and words.contains("drag") == kinds[3].0
+      and words.contains("fast") == kinds[4].0 by {
     cases kinds[0].0
     cases kinds[1].0
     cases kinds[2].0
     cases kinds[3].0
+    cases kinds[4].0
   }
 
   words
@@ -86,16 +88,18 @@ pub fn trouble_words(found: Review) -> Text {
 pub fn troubles(plan: Plan, at: Size, found: Review) -> List<Text> {
   claim result.is_empty() == is_clear(found)
 
-  // A tip comes first, so that a small panel doesn't cut it off.
+  // The balance comes first, so that a small panel doesn't cut it off.
   claim if found.tips() { result[0].starts_with("Tips ") }
+  claim if found.is_thin() { result[0].starts_with("Only ") }
 
   (row, next) = (plan.rows[at], plan.row_after(at))
   destination = "row {next_number(plan, at)}"
   var said = List<Text>()
-  if not found.is_balanced {
-    said.push("Tips in this row.")
-  } else if found.tips_at is some(percent) {
-    said.push("Tips {percent}% of the way to {destination}.")
+  match found.balance {
+    :steady => {}
+    :thin(percent, margin) =>
+      said.push("Only {margin.to_fixed(1)} mm inside {moment(percent, destination)}.")
+    :tips(percent) => said.push("Tips {moment(percent, destination)}.")
   }
 
   if found.drags() {
@@ -114,6 +118,10 @@ pub fn troubles(plan: Plan, at: Size, found: Review) -> List<Text> {
   }
 
   said
+}
+
+fn moment(percent: Percent, destination: Str) -> Text {
+  if percent == 0 { "in this row" } else { "{percent}% of the way to {destination}" }
 }
 
 // The number that the table shows for the row after this one.

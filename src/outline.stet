@@ -40,7 +40,15 @@ pub fn surrounds(feet: [Point], weight: Point) -> Bool {
     and feet.all(foot => foot == weight or feet.any(next => turn(weight, foot, next) > 0))
 }
 
-fn distance(a: Point, b: Point) -> F64 { F64(b.x - a.x).hypot(F64(b.y - a.y)) }
+fn distance(a: Point, b: Point) -> F64 {
+  claim if a == b { result == 0.0 }
+  claim if a != b { 0.5 <= result <= 1e10 }
+
+  (dx, dy) = (b.x - a.x, b.y - a.y)
+  square = dx * dx + dy * dy
+  prove if a == b { square == 0 } else { square >= 1 }
+  F64(square).sqrt()
+}
 
 // The sides of the outline, in no order. Where feet are in a line, the sides overlap.
 pub fn sides(feet: [Point]) -> List<(Point, Point)> {
@@ -57,6 +65,7 @@ pub fn sides(feet: [Point]) -> List<(Point, Point)> {
 // How far the weight is from the outline, on either side of it. It's none if there are no feet.
 pub fn distance_to_outline(feet: [Point], weight: Point) -> F64? {
   claim (result is none) == feet.is_empty()
+  claim if result is some(length) { length >= 0.0 }
 
   to_sides = sides(feet).map(((from, to)) => distance_to_side(from, to, weight))
 
@@ -65,6 +74,8 @@ pub fn distance_to_outline(feet: [Point], weight: Point) -> F64? {
 }
 
 fn distance_to_side(from: Point, to: Point, point: Point) -> F64 {
+  claim result >= 0.0
+
   is_beside = is_ahead(from, to, point) and is_ahead(to, from, point)
   if not is_beside { return min(distance(from, point), distance(to, point)) }
   F64(turn(from, to, point).abs()) / distance(from, to)

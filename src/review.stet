@@ -8,11 +8,18 @@ import ./stance { Stance, is_over_its_feet, is_well_inside }
 // A flag for each joint of each leg.
 pub type JointFlags = [[Bool; 3]; 6]
 
+// A real robot won't stand on a margin that's less than this, in millimeters.
+pub const thin_margin = 5.0
+
+// How the robot stands in a row's own pose, which is at 0%, and on its way to the next row.
+pub type Balance =
+  | steady
+  | thin(percent: Percent, margin: F64)  // the least margin, and the first moment that has it
+  | tips(percent: Percent)               // the first moment that isn't balanced
+
 pub data Review {
   stance: Stance,
-  is_balanced: Bool,
-  // The first moment between this row and the next at which the robot isn't balanced.
-  tips_at: Percent?,
+  balance: Balance,
   dragging: List<Leg>,
   too_fast: JointFlags,
   outside_limits: JointFlags,
@@ -22,7 +29,10 @@ pub data Review {
 pub fn review(plan: Plan) -> List<Review> {
   claim result.size == plan.rows.size
   claim every at in 0..plan.rows.size { identical(result[at].stance, stance_during(plan, at, 0)) }
-  claim every row in result { row.is_balanced == is_over_its_feet(row.stance) }
+  claim every row in result {
+    (row.balance is not :tips(0)) == is_over_its_feet(row.stance)
+  }
+
   claim every at in 0..plan.rows.size - 1 {
     flags_speed(result[at].too_fast, plan, plan.rows[at], plan.rows[at + 1])
   }
@@ -41,7 +51,12 @@ pub fn review(plan: Plan) -> List<Review> {
       == any percent in 0..100 { not stance_during(plan, at, percent).is_balanced() }
   }
 
-  claim every at in 0..plan.rows.size { is_first_tip(result[at].tips_at, plan, at) }
+  claim every at in 0..plan.rows.size { is_balance_of(result[at].balance, plan, at) }
+
+  claim every at in 0..plan.rows.size {
+    (result[at].tips() or result[at].is_thin())
+      == any percent in 0..100 { not is_well_inside(stance_during(plan, at, percent)) }
+  }
 
   // No row passes as having no trouble if the weight comes near the outline at any moment.
   claim every at in 0..plan.rows.size, percent in 0..100 {
@@ -78,20 +93,19 @@ spec fn flags_limits(flags: JointFlags, plan: Plan, row: Row) -> Bool {
 fn review_row(plan: Plan, at: Size, dragging: [Leg]) -> Review {
   require at < plan.rows.size
   claim identical(result.stance, stance_during(plan, at, 0))
-  claim result.is_balanced == is_over_its_feet(result.stance)
+  claim (result.balance is not :tips(0)) == is_over_its_feet(result.stance)
   claim result.tips()
     == any percent in 0..100 { not stance_during(plan, at, percent).is_balanced() }
-  claim is_first_tip(result.tips_at, plan, at)
+  claim is_balance_of(result.balance, plan, at)
+  claim (result.balance is :steady) == is_steady_until(100, plan, at)
   claim result.dragging == dragging
   claim flags_limits(result.outside_limits, plan, plan.rows[at])
   claim flags_speed(result.too_fast, plan, plan.rows[at], plan.rows[next_row(plan, at)])
 
-  stance = stance_during(plan, at, 0)
   row = plan.rows[at]
   Review {
-    stance,
-    is_balanced: stance.is_balanced(),
-    tips_at: first_tip(plan, at),
+    stance: stance_during(plan, at, 0),
+    balance: balance_during(plan, at),
     dragging,
     too_fast: too_fast(plan, row, plan.row_after(at)),
     outside_limits: flag_joints((leg, joint) => {
@@ -113,25 +127,63 @@ inline fn flag_joints(is_flagged: fn(Size, Size) -> Bool) -> JointFlags {
   per_leg(leg => per_joint(joint => is_flagged(leg, joint)))
 }
 
-spec fn is_first_tip(tips_at: Percent?, plan: Plan, at: Int) -> Bool {
-  (every percent in 1..(tips_at else 100) { stance_during(plan, at, percent).is_balanced() })
-    and if tips_at is some(percent) {
-      1 <= percent < 100 and not stance_during(plan, at, percent).is_balanced()
-    }
+spec fn is_balance_of(balance: Balance, plan: Plan, at: Int) -> Bool {
+  opaque
+
+  match balance {
+    :steady => is_steady_until(100, plan, at)
+    :thin(percent, margin) => stands_until(100, plan, at)
+      and margin < 5.0
+      and is_least_until(100, percent, margin, plan, at)
+    :tips(percent) => percent < 100
+      and stands_until(percent, plan, at)
+      and not stance_during(plan, at, percent).is_balanced()
+  }
 }
 
-fn first_tip(plan: Plan, at: Size) -> Percent? {
-  require at < plan.rows.size
-  claim is_first_tip(result, plan, at)
+spec fn is_steady_until(end: Percent, plan: Plan, at: Int) -> Bool {
+  every percent in 0..end { is_well_inside(stance_during(plan, at, percent)) }
+}
 
-  for percent in 1..100 {
-    if not stance_during(plan, at, percent).is_balanced() { return percent }
+spec fn stands_until(end: Percent, plan: Plan, at: Int) -> Bool {
+  every percent in 0..end { stance_during(plan, at, percent).is_balanced() }
+}
+
+// Of the moments before `end`, `first` is the earliest with the least margin, which is `least`.
+spec fn is_least_until(end: Percent, first: Percent, least: F64, plan: Plan, at: Int) -> Bool {
+  first < end and stance_during(plan, at, first).margin() == least and every percent in 0..end {
+    stance_during(plan, at, percent).margin() is some(margin)
+      and if percent < first { margin > least } else { margin >= least }
+  }
+}
+
+fn balance_during(plan: Plan, at: Size) -> Balance {
+  require at < plan.rows.size
+  claim is_balance_of(result, plan, at)
+  claim (result is :tips(_))
+    == any percent in 0..100 { not stance_during(plan, at, percent).is_balanced() }
+  claim (result is :steady) == is_steady_until(100, plan, at)
+
+  var first: Percent = 0, least = thin_margin
+  for percent in 0..100 {
+    invariant stands_until(percent, plan, at)
+    invariant if least < 5.0 {
+      is_least_until(percent, first, least, plan, at)
+    } else {
+      least == 5.0 and is_steady_until(percent, plan, at)
+    }
+
+    stance = stance_during(plan, at, percent)
+    if not stance.is_balanced() { return :tips(percent) }
+    margin = stance.margin() else panic("a balanced robot has feet on the ground")
+    if margin < least { (first, least) = (percent, margin) }
   }
 
-  none
+  if least < thin_margin { :thin(first, least) } else { :steady }
 }
 
-pub fn Review.tips(self) -> Bool { not @is_balanced or @tips_at is not none }
+pub fn Review.tips(self) -> Bool { @balance is :tips(_) }
+pub fn Review.is_thin(self) -> Bool { @balance is :thin(_, _) }
 pub fn Review.drags(self) -> Bool { not @dragging.is_empty() }
 pub fn Review.is_too_fast(self) -> Bool { has_flag(@too_fast) }
 pub fn Review.breaks_limits(self) -> Bool { has_flag(@outside_limits) }
@@ -142,8 +194,7 @@ pub spec fn is_any_flagged(flags: JointFlags) -> Bool {
 
 // The review found nothing of any kind.
 pub spec fn is_clear(found: Review) -> Bool {
-  found.is_balanced
-    and found.tips_at is none
+  found.balance is :steady
     and found.dragging.size == 0
     and not is_any_flagged(found.too_fast)
     and not is_any_flagged(found.outside_limits)
@@ -152,7 +203,7 @@ pub spec fn is_clear(found: Review) -> Bool {
 pub fn Review.has_trouble(self) -> Bool {
   claim result == not is_clear(self)
 
-  @tips() or @drags() or @is_too_fast() or @breaks_limits()
+  @tips() or @is_thin() or @drags() or @is_too_fast() or @breaks_limits()
 }
 
 fn has_flag(flags: JointFlags) -> Bool {

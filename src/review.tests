@@ -17,14 +17,14 @@ test "the sample walk has no trouble, and takes turns on its tripods" {
   expect reviews.map(row => row.stance.grounded_feet().size) == [6, 3, 6, 3]
 }
 
-test "a row that leans is unbalanced, and so are the moves into and out of it" {
+test "a row that leans is unbalanced, and so is the move into it" {
   var leaning = standing()
   for leg in 0..3 { leaning.angles[leg] = [0, 20, 0] }
   reviews = review_of([standing(), leaning])
-  expect reviews.map(row => row.is_balanced) == [true, false]
+  expect reviews.map(row => row.stance.is_balanced()) == [true, false]
 
   // A foot is 2 mm up once its thigh has risen a little over 2 of its 20 degrees.
-  expect reviews.map(row => row.tips_at) == [11, 1]
+  expect reviews.map(row => row.balance) == [:tips(11), :tips(0)]
 }
 
 test "it can tip halfway between two balanced rows" {
@@ -33,7 +33,9 @@ test "it can tip halfway between two balanced rows" {
   first = with_leg(with_leg(standing(), :left_front, up), :left_rear, up)
   second = with_leg(standing(), :left_middle, up)
   reviews = review_of([first, second])
-  expect reviews.all(row => row.is_balanced and row.tips_at == 11 and row.has_trouble())
+  expect reviews.all(
+    row => row.stance.is_balanced() and row.balance == :tips(11) and row.has_trouble()
+  )
 }
 
 test "the move from the last row back to the first can be the only one that's too fast" {
@@ -107,7 +109,7 @@ test "it doesn't matter which row of the cycle is written first" (legs: List<(Le
   for at, row in after {
     was = before[(at + 1) % rows.size]
     expect row.dragging == was.dragging
-      and row.tips_at == was.tips_at
+      and row.balance == was.balance
       and row.too_fast == was.too_fast
   }
 }

@@ -148,6 +148,9 @@ pub spec fn is_well_inside(stance: Stance) -> Bool {
 pub fn Stance.margin(self) -> F64? {
   claim if is_over_its_feet(self) { result is not none }
 
+  // A NaN would pass as not being less than any limit.
+  claim if result is some(margin) { margin >= 0.0 }
+
   proof outline.inside_has_feet_all_round(@weight, @grounded_feet())
   outline.distance_to_outline(@grounded_feet(), @weight).map(length => length / 1000.0)
 }

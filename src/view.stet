@@ -25,6 +25,7 @@ const help = """
   ● foot on the ground   ○ foot in the air   + center of weight
   ok 50  the weight is 50 mm inside the outline of the grounded feet
   tip    it isn't inside, in this row or on the way to the next
+  thin   it stays inside, but comes less than 5 mm from the outline
   drag   grounded feet slide against each other on the way to the next
   fast   a joint can't reach the next row in time
   limit  an angle is outside its joint's limits

@@ -316,6 +316,7 @@ test "a number can be pasted, in part or along with the end of its line" {
 
 test "the help fits a small terminal, and keeps keys from the table" {
   expect screen_after("?").contains("arrows") and screen_after("?").contains("shin pointing down.")
+  expect screen_after("?").contains("thin   it stays inside, but comes less than 5 mm")
   expect plan_after("?d]") == Plan.sample()
   expect not screen_after("?" + each("\x1b", "\r", "?", "q")).contains("arrows")
 }
@@ -505,8 +506,8 @@ test "the table marks each joint, each foot and the balance as the review found 
     }
 
     (screen, line) = (frame.text(), frame.text().lines()[3 + at])
-    expect line.contains(" ok ") == found.is_balanced
-      and line.contains(" TIPS ") != found.is_balanced
+    expect line.contains(" ok ") == found.stance.is_balanced()
+      and line.contains(" TIPS ") != found.stance.is_balanced()
     if found.drags() {
       expect screen.contains("Drags {found.dragging.map(leg => leg.label).join(", ")} going")
     }
