@@ -38,6 +38,17 @@ test "it can tip halfway between two balanced rows" {
   )
 }
 
+test "exactly 5 mm inside is steady, a micrometer less is thin, and on the outline tips" {
+  // With its front feet up, the robot's outline ends at its middle feet.
+  row = with_leg(with_leg(standing(), :left_front, [0, 20, 0]), :right_front, [0, 20, 0])
+  (weight_x, front_grams, expected) =
+    each((-5, 0, Balance.steady), (-5, 1, Balance.thin(0, 4.999)), (0, 0, Balance.tips(0)))
+  var robot = Robot { ..Robot.sample(), weight_x, body_grams: 1_000_000 }
+  for edit limb in robot.limbs { limb.grams = 0 }
+  robot.limbs[0].grams = front_grams
+  expect review(Plan { robot, rows: [row] })[0].balance == expected
+}
+
 test "the move from the last row back to the first can be the only one that's too fast" {
   hips: [Angle] = [0, 20, 40]
   rows = hips.map(hip => Row { ..with_leg(standing(), :right_rear, [hip, 20, 0]), ms: 100 })

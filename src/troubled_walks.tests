@@ -1,7 +1,13 @@
-// The sample walk, with any mix of the four kinds of trouble. None of them causes another.
+// The sample walk, with any mix of the five kinds of trouble. None of them causes another.
 import ./plan { Plan }
 
-pub data Faults { limit: Bool = false, tip: Bool = false, drag: Bool = false, fast: Bool = false }
+pub data Faults {
+  limit: Bool = false,
+  tip: Bool = false,
+  thin: Bool = false,
+  drag: Bool = false,
+  fast: Bool = false,
+}
 
 pub fn Faults.plan(self) -> Plan {
   var plan = Plan.sample()
@@ -9,7 +15,8 @@ pub fn Faults.plan(self) -> Plan {
   // Only the third row has this hip at 14°.
   if @limit { plan.robot.limbs[0].motors[0].high = 13 }
 
-  // With the battery this far forward, it tips on its way from each tripod.
+  // With the battery this far forward, it all but tips on its way from each tripod, or does tip.
+  if @thin { plan.robot.weight_x = 58 }
   if @tip { plan.robot.weight_x = 70 }
 
   // With no give in its legs, every move slides a little.
@@ -23,7 +30,10 @@ pub fn Faults.words(self) -> List<Text> {
   List.filled_by(4, at => {
     var words = List<Text>()
     if @limit and at == 2 { words.push("limit") }
-    if @tip and at % 2 == 1 { words.push("tip") }
+    if (@tip or @thin) and at % 2 == 1 {
+      words.push(if @tip { "tip" } else { "thin" })
+    }
+
     if @drag { words.push("drag") }
     if @fast and at >= 2 { words.push("fast") }
     words.join(" ")

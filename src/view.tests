@@ -126,7 +126,10 @@ test "the table, the title and the panel tell of just the trouble that there is"
     panel = screen_after(down.repeat(at), plan, (140, 40))
     expect panel.contains("No trouble from here") == (words == "")
     expect panel.contains(" is outside ") == words.contains("limit")
-    expect panel.contains("% of the way to row") == words.contains("tip")
+    expect panel.contains("% of the way to row")
+      == (words.contains("tip") or words.contains("thin"))
+    expect panel.contains("Tips ") == words.contains("tip")
+    expect panel.contains("Only ") == words.contains("thin")
     expect panel.contains("Drags ") == words.contains("drag")
     expect panel.contains(" ms to reach row") == words.contains("fast")
   }
@@ -439,6 +442,12 @@ test "a row is thin at 4.8 mm, and not at 5.4" {
   screen = screen_after(center_at(50, 0) + down)
   expect words_in_table(screen) == ["", "thin", "", "thin"]
   expect screen.contains("Only 4.8 mm inside 90% of the way to row 3.")
+}
+
+test "thin is in yellow, and tip in red" {
+  (forward, word, style) = each((58, "thin", styles.caution), (59, "tip", styles.bad))
+  var app = App.new(Plan.sample())
+  expect style_of(frame_after(edit app, center_at(forward, 0)), word) == style
 }
 
 test "a row that tips isn't thin as well" {
