@@ -1,24 +1,16 @@
 # Notes
 
 ## Open questions
-- **Is each hundredth of a move often enough for rules 2 and 5?** It's taken to be, since a foot
-  barely moves in that time. Smaller steps would miss less, and make every edit slower. In both of
-  these cases with the sample robot, `h` makes the flag appear:
-  - With a ground tolerance of 4 mm, lower LF and LR from a lift of 6° while LM rises to 12°. LM
-    leaves just before they land, within one hundredth, and no tip is flagged.
-  - With the other legs at 0°, swing the LM hip from -45° to 45° while its lift rises from 0° to
-    55°. Its spacing changes by 5.5 mm before it leaves the ground, and no drag is flagged.
-- **Should quitting check that the file is still there?** If another program removes or replaces it
-  after the last save, and nothing more is edited, the program exits with 0 and says nothing. Rule 7
-  is taken to be met by that save. The alternative is to write a missing file again, and to print
-  the plan if the file has changed.
+None.
 
 ## Rules that must always hold
 1. A pose is marked balanced only when the weight is inside the outline of the grounded feet.
-2. If the robot tips halfway between two rows, I'm told, even though both rows are balanced.
+2. If the robot tips at any hundredth of the way between two rows, I'm told, even though both rows
+   are balanced.
 3. A joint that has to turn faster than it can is flagged, from the last row back to the first too.
 4. Every exported motor position is a whole number within that joint's limits.
 5. Feet that slide against each other on the ground are flagged, however many rows the slide takes.
+   Looking at them at each hundredth of a move is often enough.
 6. Copying a leg changes that leg and no other.
 7. My work isn't lost: it's saved, or I'm told that it wasn't.
 8. A number that I type is stored just as I typed it, or I'm told that it was refused and nothing
@@ -69,3 +61,4 @@
 - A file that can't be read as a plan is left alone, and the program exits with 1.
 - If another program changes the file, it isn't overwritten. A failed save stays on the screen and is
   tried again. If it still fails at the end, the plan is printed and the program exits with 1.
+- Once the last change has been saved, quitting doesn't look at the file again.
