@@ -1,7 +1,10 @@
 # Notes
 
 ## Open questions
-None.
+- In "Make a walk", should Left and Right change the pattern only while it's selected? For now they
+  change it from any field.
+- Should the form's body height follow a shin that's changed after the form was first opened? For now
+  it doesn't, since the form keeps its values, even if it was closed without making a walk.
 
 ## Rules that must always hold
 1. A pose is marked balanced only when the weight is inside the outline of the grounded feet.
@@ -20,6 +23,9 @@ None.
     writes an export.
 11. A row is flagged `tip` or `thin` exactly when, at some hundredth of its move, the weight isn't at
     least 5 mm inside the outline.
+12. A walk that's made puts every foot where its pattern says, to the nearest degree of each joint,
+    and has no row flagged `limit` or `fast`.
+13. Making a walk never changes my robot, and one that's refused changes nothing.
 
 ## Other rules
 - A leg has three joints: a hip that swings it sideways, a lift that raises the thigh, and a knee.
@@ -62,3 +68,23 @@ None.
 - If another program changes the file, it isn't overwritten. A failed save stays on the screen and is
   tried again. If it still fails at the end, the plan is printed and the program exits with 1.
 - Once the last change has been saved, quitting doesn't look at the file again.
+
+### Making a walk
+- A group of legs is still down in the first of its four rows, is raised by the step height in the
+  other three, and has landed in the next. Every other foot is the body height below the hips.
+- In each cycle, the point that the mounts are measured from travels the stride, steadily, while the
+  body turns steadily about it. The heading turns with the body, so the stride is along an arc.
+- A foot stays on one spot of the floor from landing to lifting. Halfway through that time it's at
+  home: seen from above, where it would be with its joints at 0°. Seen from the body and from above,
+  a raised foot goes straight from where it lifted to where it lands, in four equal steps.
+- Each leg uses its own measures, with its hip pointing at the foot and its knee between -90° and
+  90°. Each angle is then rounded to the nearest degree. Half a turn is 180°, unless only -180° is
+  within the limits. A joint for which any angle would do, such as a hip right over its foot, gets 0°.
+- If a foot can't reach its place, or a rounded angle is outside its limits, the message names the
+  earliest such row, and its first such leg in the table's order. For a limit, it adds the first such
+  joint and the angle needed.
+- Once a walk is made, the form closes on its row 1. As with any edit, there's nothing new to undo if
+  the rows come out as they were.
+- The form opens on the pattern, and Up and Down go round. Every character but a nudge is typed
+  there, so none is one of the table's commands, and Tab only enters what's typed. A number or a nudge
+  for the pattern is refused.
