@@ -22,7 +22,7 @@ fn turn(edit first: Vector, edit second: Vector, degrees: F64) {
 }
 
 // These are measured from the height of the hips.
-fn knee_and_foot(limb: Limb, degrees: [F64; 3]) -> (Vector, Vector) {
+pub fn knee_and_foot(limb: Limb, degrees: [F64; 3]) -> (Vector, Vector) {
   var ahead = Vector { ..origin, x: 1.0 }, left = Vector { ..origin, y: 1.0 }
   var up = Vector { ..origin, z: 1.0 }
   mount = origin.plus(ahead, F64(limb.mount_x)).plus(left, F64(limb.mount_y))
