@@ -4,6 +4,7 @@ part editing
 import ./copy_form { CopyForm }
 import ./entry { Refused }
 import ./export
+import ./gait { Gait }
 import ./measures { Measure }
 import ./motion { Percent }
 import ./plan { LegCopy, Plan, is_copied, is_same_but_for, max_ms }
@@ -11,6 +12,7 @@ import ./review { is_clear }
 import ./robot { Joint, Leg }
 import ./sheet { Sheet }
 import ./stance { Stance }
+import ./walk_form { Field, WalkForm }
 
 // A column of the table that can be edited.
 pub type Column = time | angle(Leg, Joint)
@@ -47,6 +49,8 @@ pub type Command =
   | remove_row
   | start_copy
   | copy_leg(LegCopy)
+  | open_form
+  | close_form
   | give_all_legs
   | undo
   | redo
@@ -57,10 +61,13 @@ pub type Command =
 pub type App {
   pub readonly sheet: Frozen<Sheet>,
   pub readonly cursor: Cursor = Cursor {},
-  // A number that's being typed into the selected cell.
+  // A number that's being typed into the selected cell, or into the form if that's open.
   pub readonly typed: Text = "",
   // What the copy dialog has so far, while it's open.
   pub copying: CopyForm? = none,
+  // The form for making a walk, while it's open, and the values that it was last closed with.
+  pub readonly form: WalkForm? = none,
+  last_gait: Gait? = none,
   pub is_helping: Bool = false,
   pub readonly is_playing: Bool = false,
   pub readonly is_done: Bool = false,
@@ -142,6 +149,8 @@ fn App.obey(edit self, command: Command) {
     :remove_row => @remove_row()
     :start_copy => @start_copy()
     :copy_leg(how) => @copy_leg(how)
+    :open_form => @open_form()
+    :close_form => @close_form()
     :give_all_legs => @give_all_legs()
     :undo => @undo()
     :redo => @redo()
@@ -229,7 +238,22 @@ fn App.go_to_next_trouble(edit self) {
   @cursor = Cursor { ..@cursor, row, percent }
 }
 
+fn App.open_form(edit self) {
+  @form = WalkForm { gait: @last_gait else Gait.new(@sheet.plan.robot) }
+}
+
+fn App.close_form(edit self) {
+  if @form.take() is some(form) { @last_gait = form.gait }
+}
+
 fn App.move(edit self, direction: Direction) {
+  if edit @form is some(form) {
+    form.selected = Field.all[moved_row(Int(form.selected), Field.all.size, direction)]
+    if direction is :left { form.turn_pattern(-1) }
+    if direction is :right { form.turn_pattern(1) }
+    return
+  }
+
   match @cursor.screen {
     :walk => {
       @cursor.percent = 0

@@ -45,6 +45,7 @@ fn App.enter_typed(edit self) {
 }
 
 fn App.selected_value(self) -> Int {
+  if @form is some(form) { return form.selected.get(form.gait) }
   if @cursor.screen is :robot { return @cursor.measure.get(@sheet.plan.robot, @cursor.leg) }
   row = @sheet.plan.rows[@cursor.row]
   match @cursor.column {
@@ -55,6 +56,8 @@ fn App.selected_value(self) -> Int {
 
 fn App.set_selected(edit self, value: Int) {
   claim if succeeds { @selected_value() == value } else { identical(self, old self) }
+
+  if edit @form is some(form) { return form.selected.set(edit form.gait, value) }
 
   Cursor { screen, row, column, measure, leg: selected, .. } = copy @cursor
   if screen is :robot {

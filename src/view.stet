@@ -7,6 +7,7 @@ import ./findings
 import ./overhead
 import ./robot_table
 import ./styles
+import ./walk_form { Field }
 import ./walk_table
 
 const playback_tick = 40ms
@@ -43,13 +44,17 @@ pub fn show(edit app: App) {
 
   status_line(app)
   copy_dialog(edit app)
+  form_dialog(edit app)
   if app.is_helping { help_dialog(edit app) }
   if app.is_playing and ui.every("playback", playback_tick) { app.step_forward() }
+  handle_input(edit app, command_for)
+}
 
+// `meaning` is given a key, and whether anything is typed.
+fn handle_input(edit app: App, meaning: fn(Key, Bool) -> Command?) {
   ui.on_event(event => {
     match event {
-      :key(key, :plain) =>
-        app.run(command_for(key, is_typing: not app.typed.is_empty()) else return false)
+      :key(key, :plain) => app.run(meaning(key, not app.typed.is_empty()) else return false)
       // A cell that's copied from a spreadsheet comes with the end of its line.
       :paste(text) => for char in text.trim().chars { app.run(:type_char(char)) }
       else => return false
@@ -93,6 +98,7 @@ fn command_for(key: Key, is_typing: Bool) -> Command? {
     :char('h') => :split_row
     :char('d') => :remove_row
     :char('c') => :start_copy
+    :char('g') => :open_form
     :char('a') => :give_all_legs
     :char('u') => :undo
     :char('r') => :redo
@@ -101,6 +107,20 @@ fn command_for(key: Key, is_typing: Bool) -> Command? {
     :char('q') => :quit
     :char(char) => :type_char(char)
     else => none
+  }
+}
+
+fn form_command_for(key: Key, is_typing: Bool) -> Command? {
+  // No character is dropped here either, and none is one of the table's commands.
+  claim if key is :char(char) {
+    result == :type_char(char) or (not is_typing and result is some(:nudge(_)))
+  }
+
+  match key {
+    :escape if not is_typing => :close_form
+    :tab => :enter
+    :char(char) if char is not '[' | ']' | '{' | '}' => :type_char(char)
+    else => command_for(key, is_typing)
   }
 }
 
@@ -172,16 +192,20 @@ fn status_line(app: App) {
     ui.label("{app.typed}_  {about_cell(app)}", style: styles.heading)
   }
 
-  ui.label(hints(app.cursor.screen, is_typing: not app.typed.is_empty()), style: styles.muted)
+  keys =
+    hints(app.cursor.screen, is_in_form: app.form is not none, is_typing: not app.typed.is_empty())
+  ui.label(keys, style: styles.muted)
 }
 
-table hints(screen: Screen, is_typing: Bool) -> Str {
-  _      | true  => "Enter sets it  Esc drops it  Backspace erases"
-  :walk  | false => "Tab robot  0-9 type  [ ] nudge  c copy leg  t trouble  e export  ? help  q quit"
-  :robot | false => "Tab walk  0-9 type  [ ] nudge  a same for all legs  u undo  ? help  q quit"
+table hints(screen: Screen, is_in_form: Bool, is_typing: Bool) -> Str {
+  _      | _     | true  => "Enter sets it  Esc drops it  Backspace erases"
+  _      | true  | false => "↑↓ choose  ←→ pattern  0-9 type  [ ] nudge  Esc close"
+  :walk  | false | false => "Tab robot  0-9 type  [ ] nudge  c copy leg  t trouble  e export  ? help  q quit"
+  :robot | false | false => "Tab walk  0-9 type  [ ] nudge  a same for all legs  u undo  ? help  q quit"
 }
 
 fn about_cell(app: App) -> Text {
+  if app.form is some(form) { return form.selected.help }
   if app.cursor.screen is :robot { return app.cursor.measure.help() }
   :angle(leg, joint) = app.cursor.column else return "Milliseconds from this row to the next."
   motor = app.sheet.plan.robot.motor(leg, joint)
@@ -209,6 +233,27 @@ fn copy_dialog(edit app: App) {
     if ui.is_pressed(:right) { app.copying = form.turning(1, count) }
     if ui.is_pressed(:enter) { app.run(:copy_leg(form.how)) }
     if ui.is_pressed(:escape) { app.copying = none }
+  })
+}
+
+fn form_dialog(edit app: App) {
+  form = app.form else return
+  ui.dialog("form", "Make a walk", width: :fixed(36), () => {
+    for field in Field.all {
+      ui.row(padding: (1, 0), () => {
+        ui.label(field.title, width: :fixed(20))
+        text = field.answer(form.gait)
+        if field == form.selected {
+          ui.label(if app.typed.is_empty() { text } else { app.typed }, style: tui.Style {
+            reverse: true,
+          })
+        } else {
+          ui.label(text)
+        }
+      })
+    }
+
+    handle_input(edit app, form_command_for)
   })
 }
 

@@ -7,6 +7,7 @@ import ./troubled_walks { Faults }
 
 const up = "\x1b[A"
 const down = "\x1b[B"
+const left_key = "\x1b[D"
 const right = "\x1b[C"
 const end = "\x1b[F"
 const backspace = "\x7f"
@@ -328,7 +329,7 @@ const all_keys: List<Text> = [
   up,
   down,
   right,
-  "\x1b[D",
+  left_key,
   end,
   "\x1b[H",
   "\x1b[5~",
@@ -348,6 +349,7 @@ const all_keys: List<Text> = [
   "h",
   "d",
   "c",
+  "g",
   "a",
   "u",
   "r",
@@ -752,4 +754,107 @@ test "the key that tries to enter a refused number does nothing but say so" {
   _ = frame_after(edit app, each("99999", "-", "2.5") + key)
   expected.warn(app.notice?.text else panic("it wasn't refused"))
   expect app == expected
+}
+
+// From the pattern, these keys enter a number in a field of the form, and go back.
+fn fill(field: Field, text: Str) -> Text {
+  down.repeat(Int(field)) + text + "\r" + up.repeat(Int(field))
+}
+
+// What the form shows in each field. It's none if the form is closed.
+fn answers(screen: Str) -> Text? {
+  form = try screen.cut_text("╭ Make a walk").1
+  var found = List<Text>()
+  for field in Field.all {
+    rest = try form.cut_text(field.title).1
+    found.push(rest.cut_text("│").0.trim())
+  }
+
+  found.join(" ")
+}
+
+const first_answers = "‹ tripod › 60 0 0 20 80 100"
+
+test "g opens the form on either screen, and Escape closes it" {
+  start = each("", "\t")
+  expect answers(screen_after(start + "g")) == first_answers
+  expect screen_after(start + "g" + escape) == screen_after(start)
+}
+
+test "Up and Down go round the form's fields, and Left and Right round the patterns" {
+  expect selected_after(each("g", "\tg")) == "‹ tripod ›" and selected_after("g" + down) == "60"
+  expect selected_after("g" + up) == "100"
+  expect screen_after("g" + up + up).contains("From the floor to the hips.")
+
+  (keys, pattern) = each((Text(right), "ripple"), (right + right, "wave"), (Text(left_key), "wave"))
+  expect answers(screen_after("g" + each("", down) + keys)) == "‹ {pattern} › 60 0 0 20 80 100"
+}
+
+test "each field takes the numbers in its range, and changes no other field" {
+  (field, low, high) = each(
+    (Field.stride, 0, 10_000),
+    (Field.heading, -180, 180),
+    (Field.turn, -180, 180),
+    (Field.step_height, 1, 10_000),
+    (Field.body_height, 0, 10_000),
+    (Field.row_time, 1, 3_600_000),
+  )
+  (edge, past) = each((low, low - 1), (high, high + 1))
+  var expected = first_answers.words().map(word => Text(word))
+  expected[2 + Int(field)] = "{edge}"
+
+  screen = screen_after("g" + down.repeat(Int(field)) + "{edge}\r{past}\r")
+  expect answers(screen) == expected.join(" ")
+  expect screen.contains("{past} is outside {low} to {high}.")
+}
+
+test "a number in the form is typed, pasted or nudged, and is entered by moving on" {
+  keys = each(
+    "71{down}",
+    Text("71\t"),
+    "719{backspace}\r",
+    pasted("71\n") + "\r",
+    "}}\{]][",
+    "71\r5{escape}",
+  )
+  expect answers(screen_after("g" + down + keys)) == "‹ tripod › 71 0 0 20 80 100"
+  expect answers(screen_after("g{down}71{right}")) == "‹ ripple › 71 0 0 20 80 100"
+}
+
+test "what the form can't take is refused, and its key does nothing else" {
+  var app = App.new(Plan.sample())
+  (at, text) = each((1, "6cm"), (1, ".5"), (1, "1 500"), (1, "-1"), (0, "1"))
+  _ = frame_after(edit app, "g" + down.repeat(at))
+  var expected = copy app
+  screen = frame_after(edit app, text + each("\r", "\t", down, right)).text()
+  refusal = app.notice?.text else panic("it wasn't refused")
+  expected.warn(refusal)
+  expect app == expected and answers(screen) == first_answers and screen.contains(refusal)
+}
+
+test "what's typed in the form shows there, and not in the table behind it" {
+  screen = screen_after(each("", "\t") + "g{down}777")
+  expect answers(screen) == "‹ tripod › 777 0 0 20 80 100"
+  expect screen.contains("777_") and screen.count("777") == 2
+  expect screen.lines()[23].trim() == "Enter sets it  Esc drops it  Backspace erases"
+}
+
+test "in the form, every character but a nudge is only typed" {
+  var app = App.new(Plan.sample())
+  _ = frame_after(edit app, "g" + down)
+  expected = copy app
+  for key in printable_ascii.filter(key => not `[]{}`.contains(key)) {
+    _ = frame_after(edit app, key + "]")
+    expect app.typed == key + "]"
+    _ = frame_after(edit app, escape)
+    expect app == expected
+  }
+}
+
+test "the form first takes its body height from the shins, and then keeps its values" {
+  short_shin = "\t{down}{down}70\r"
+  expect answers(screen_after(short_shin + "g")) == "‹ tripod › 60 0 0 20 70 100"
+
+  keys = "g" + right + fill(:heading, "90") + escape + short_shin + each("g", "ug")
+  expect answers(screen_after(keys)) == "‹ ripple › 60 90 0 20 80 100"
 }

@@ -1,0 +1,52 @@
+// The questions that are asked before a walk is made.
+import ./entry { Refused, within }
+import ./gait { Gait, Pattern }
+import ./plan { max_ms }
+import ./robot { max_length }
+
+pub table Field | title: Str           | help: Str {
+  pattern       | "Pattern"            | "Which legs step together: three, two or one at a time."
+  stride        | "Stride, mm a cycle" | "How far the body travels while each leg steps once."
+  heading       | "Heading, °"         | "Which way it travels. Forward is 0, left 90 and right -90."
+  turn          | "Turn, ° a cycle"    | "How far the body turns counterclockwise, seen from above."
+  step_height   | "Step height, mm"    | "How far a foot is raised."
+  body_height   | "Body height, mm"    | "From the floor to the hips."
+  row_time      | "Row time, ms"       | "From each row to the next, or longer if a joint needs it."
+}
+
+pub data WalkForm { gait: Gait, selected: Field = :pattern }
+
+pub fn WalkForm.turn_pattern(edit self, step: Int) {
+  @gait.pattern = Pattern.all[(Int(@gait.pattern) + step).floor_mod(Pattern.all.size)]
+}
+
+// For the pattern, this is its position among the choices.
+pub fn Field.get(self, gait: Gait) -> Int {
+  match self {
+    :pattern => Int(gait.pattern)
+    :stride => gait.stride
+    :heading => gait.heading
+    :turn => gait.turn
+    :step_height => gait.step_height
+    :body_height => gait.body_height
+    :row_time => gait.row_ms
+  }
+}
+
+pub fn Field.set(self, edit gait: Gait, value: Int) {
+  claim if succeeds { @get(gait) == value } else { gait == old gait }
+
+  match self {
+    :pattern => fail Refused { reason: "The pattern isn't a number. Left and Right change it." }
+    :stride => gait.stride = within(value, 0, max_length)
+    :heading => gait.heading = within(value, -180, 180)
+    :turn => gait.turn = within(value, -180, 180)
+    :step_height => gait.step_height = within(value, 1, max_length)
+    :body_height => gait.body_height = within(value, 0, max_length)
+    :row_time => gait.row_ms = within(value, 1, max_ms)
+  }
+}
+
+pub fn Field.answer(self, gait: Gait) -> Text {
+  if self is :pattern { "‹ {gait.pattern.name} ›" } else { "{@get(gait)}" }
+}
