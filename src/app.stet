@@ -5,6 +5,7 @@ import ./copy_form { CopyForm }
 import ./entry { Refused }
 import ./export
 import ./gait { Gait }
+import ./maker
 import ./measures { Measure }
 import ./motion { Percent }
 import ./plan { LegCopy, Plan, is_copied, is_same_but_for, max_ms }
@@ -51,6 +52,7 @@ pub type Command =
   | copy_leg(LegCopy)
   | open_form
   | close_form
+  | make_walk
   | give_all_legs
   | undo
   | redo
@@ -151,6 +153,7 @@ fn App.obey(edit self, command: Command) {
     :copy_leg(how) => @copy_leg(how)
     :open_form => @open_form()
     :close_form => @close_form()
+    :make_walk => if @form is some(form) { @make_walk(form.gait) }
     :give_all_legs => @give_all_legs()
     :undo => @undo()
     :redo => @redo()

@@ -122,3 +122,22 @@ fn App.copy_leg(edit self, how: LegCopy) {
     @inform("{done}.")
   }
 }
+
+fn App.make_walk(edit self, gait: Gait) {
+  rows = maker.make_rows(@sheet.plan.robot, gait) catch refusal {
+    fail Refused { reason: "Not made: {refusal.reason(@sheet.plan.robot)}." }
+  }
+
+  // The cursor moves first, so that undo and redo show the walk, and not the robot's screen.
+  @close_form()
+  @cursor = Cursor { ..@cursor, screen: :walk, row: 0 }
+  @change((edit plan) => plan.rows = rows)
+
+  slowed = if rows[0].ms > gait.row_ms { ", slowed for the joints" } else { "" }
+  done = "Made {rows.size} rows of {rows[0].ms} ms{slowed}"
+  if @sheet.reviews.any(row => row.has_trouble()) {
+    @warn("{done}, but this walk has trouble.")
+  } else {
+    @inform("{done}.")
+  }
+}

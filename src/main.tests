@@ -369,3 +369,13 @@ test "an export is refused just when both names lead to one file, new or not" wi
 test "an export that can't be written says so" with scenarios {
   on_machine(() => press(start("walk.json --out missing/legs.csv"), "e", "Not exported"))
 }
+
+test "a walk that's made is exported and saved like any other" with scenarios {
+  on_machine(() => {
+    program = start()
+    press(program, "g\re", "Exported 8 rows to motors.csv.")
+    exported = read_file("motors.csv") else panic("it was exported")
+    expect exported.lines().size == 1 + 8 and exported.lines()[1].starts_with("100,1611,1500,1456,")
+    expect finish(program) == 0 and screen(start()).contains("8 rows in 800 ms  no trouble")
+  })
+}

@@ -21,6 +21,7 @@ const help = """
   d      delete this row               u r  undo, redo
   , .    step between the rows         t    go to the next trouble
   space  play, in slow motion          e    export the motor positions
+  g      make a walk from a pattern and a stride
   q      quit (changes are saved as you make them)
 
   ● foot on the ground   ○ foot in the air   + center of weight
@@ -117,6 +118,7 @@ fn form_command_for(key: Key, is_typing: Bool) -> Command? {
   }
 
   match key {
+    :enter if not is_typing => :make_walk
     :escape if not is_typing => :close_form
     :tab => :enter
     :char(char) if char is not '[' | ']' | '{' | '}' => :type_char(char)
@@ -199,7 +201,7 @@ fn status_line(app: App) {
 
 table hints(screen: Screen, is_in_form: Bool, is_typing: Bool) -> Str {
   _      | _     | true  => "Enter sets it  Esc drops it  Backspace erases"
-  _      | true  | false => "↑↓ choose  ←→ pattern  0-9 type  [ ] nudge  Esc close"
+  _      | true  | false => "↑↓ choose  ←→ pattern  0-9 type  [ ] nudge  Enter make the walk  Esc close"
   :walk  | false | false => "Tab robot  0-9 type  [ ] nudge  c copy leg  t trouble  e export  ? help  q quit"
   :robot | false | false => "Tab walk  0-9 type  [ ] nudge  a same for all legs  u undo  ? help  q quit"
 }

@@ -321,6 +321,7 @@ test "a number can be pasted, in part or along with the end of its line" {
 test "the help fits a small terminal, and keeps keys from the table" {
   expect screen_after("?").contains("arrows") and screen_after("?").contains("shin pointing down.")
   expect screen_after("?").contains("thin   it stays inside, but comes less than 5 mm")
+  expect screen_after("?").contains("g      make a walk")
   expect plan_after("?d]") == Plan.sample()
   expect not screen_after("?" + each("\x1b", "\r", "?", "q")).contains("arrows")
 }
@@ -857,4 +858,80 @@ test "the form first takes its body height from the shins, and then keeps its va
 
   keys = "g" + right + fill(:heading, "90") + escape + short_shin + each("g", "ug")
   expect answers(screen_after(keys)) == "‹ ripple › 60 90 0 20 80 100"
+}
+
+test "Enter makes the walk and closes the form on its first row, from wherever it was opened" {
+  start = each(Text(""), Text("\t"), down + "...", "n".repeat(10))
+  var app = App.new(Plan.sample())
+  frame = frame_after(edit app, start + "g\r")
+  screen = frame.text()
+  expect screen.starts_with("Walk  8 rows in 800 ms  no trouble") and answers(screen) is none
+  expect screen.contains("  1 100│  10    0   -4│ -11    0    1│   8    0    7│●●● ●●● ok")
+  expect screen.contains("╭ Row 1 ") and ui.highlighted_text(frame).trim() == "10"
+  expect style_of(frame, "Made 8 rows of 100 ms.") == styles.good
+  expect app.sheet.plan.robot == Plan.sample().robot
+}
+
+test "making a walk is one step to undo, which shows the walk" {
+  keys = each("", "\t") + "g" + fill(:stride, "50") + each("\r", "\rg\r")
+  expect plan_after(keys + "u") == Plan.sample() and plan_after(keys + "ur") == plan_after(keys)
+  expect screen_after(keys + "u").starts_with("Walk  4 rows")
+  expect screen_after(keys + "ur").starts_with("Walk  8 rows")
+  expect screen_after(keys + "uu").contains("There's nothing to undo.")
+}
+
+test "a walk is made for the legs that were entered" {
+  keys = "\t28\ra{down}62\ra{down}110\rag"
+  expect answers(screen_after(keys)) == "‹ tripod › 60 0 0 20 110 100"
+
+  screen = screen_after(keys + left_key + fill(:stride, "100") + "\r")
+  expect screen.contains("24 rows in 2400 ms  no trouble")
+  expect screen.lines()[3].contains("│  18   -3   17│●●● ●●●")
+}
+
+test "the form keeps its values after it has made a walk" {
+  keys = "g" + right + fill(:heading, "90") + "\r"
+  expect screen_after(keys).contains("12 rows in 1200 ms  no trouble")
+  expect answers(screen_after(keys + each("g", "ug"))) == "‹ ripple › 60 90 0 20 80 100"
+}
+
+test "the message says when the rows were slowed" {
+  (ms, expected) = each(("1", "74 ms, slowed for the joints."), ("74", "74 ms."))
+  screen = screen_after("g" + fill(:row_time, ms) + "\r")
+  expect screen.contains("Made 8 rows of {expected}") and screen.contains("592 ms  no trouble")
+}
+
+test "a walk that's refused says why, leaves the form open and changes nothing" {
+  (field, value, reason) = each(
+    (Field.body_height, "140", "LF can't reach its place in row 1"),
+    (Field.body_height, "120", "LM knee would need 68° in row 1, outside -60° to 60°"),
+    (Field.step_height, "70", "LF lift would need 85° in row 2, outside -60° to 75°"),
+  )
+  var app = App.new(Plan.sample())
+  _ = frame_after(edit app, each("", "\t", "..") + "g" + fill(field, value))
+  var expected = copy app
+  expected.warn("Not made: {reason}.")
+
+  screen = frame_after(edit app, "\r").text()
+  expect app == expected and screen.contains(reason) and answers(screen) is not none
+  expect frame_after(edit app, escape + "u").text().contains("There's nothing to undo.")
+  expect app.sheet.plan == Plan.sample()
+}
+
+test "a walk that tips is still made, with a warning" {
+  var app = App.new(Plan.sample())
+  frame = frame_after(edit app, center_at(70, 0) + "g\r")
+  expect app.sheet.plan.rows == plan_after("g\r").rows
+  expect style_of(frame, "Made 8 rows of 100 ms, but this walk has trouble.") == styles.bad
+  expect app.sheet.reviews.map(findings.trouble_words)
+    == ["", "", "thin", "tip", "", "", "thin", "tip"]
+
+  again = frame_after(edit app, "g" + fill(:stride, "20") + "\r")
+  expect again.text().contains("no trouble")
+  expect style_of(again, "Made 8 rows of 100 ms.") == styles.good
+}
+
+test "a walk that's slowed and has trouble says both" {
+  screen = screen_after(center_at(70, 0) + "g" + fill(:row_time, "1") + "\r")
+  expect screen.contains("Made 8 rows of 74 ms, slowed for the joints, but this walk has trouble.")
 }
