@@ -9,7 +9,7 @@ import ./maker
 import ./measures { Measure }
 import ./motion { Percent }
 import ./plan { LegCopy, Plan, is_copied, is_same_but_for, max_ms }
-import ./review { is_clear }
+import ./review { is_any_flagged, is_clear }
 import ./robot { Joint, Leg }
 import ./sheet { Sheet }
 import ./stance { Stance }

@@ -57,6 +57,9 @@ fn App.selected_value(self) -> Int {
 fn App.set_selected(edit self, value: Int) {
   claim if succeeds { @selected_value() == value } else { identical(self, old self) }
 
+  // A number for the form never lands in the cell behind it.
+  claim if old @form is not none { identical(self, App { ..old self, form: @form }) }
+
   if edit @form is some(form) { return form.selected.set(edit form.gait, value) }
 
   Cursor { screen, row, column, measure, leg: selected, .. } = copy @cursor
@@ -124,6 +127,22 @@ fn App.copy_leg(edit self, how: LegCopy) {
 }
 
 fn App.make_walk(edit self, gait: Gait) {
+  claim @sheet.plan.robot == old @sheet.plan.robot
+  claim if fails { identical(self, old self) }
+  claim if succeeds { @sheet.plan.rows == maker.make_rows(@sheet.plan.robot, gait) }
+
+  // No motor is sent past its limits, or faster than it can go.
+  claim if succeeds {
+    every found in @sheet.reviews {
+      not is_any_flagged(found.outside_limits) and not is_any_flagged(found.too_fast)
+    }
+  }
+
+  claim if succeeds {
+    @notice is some(notice)
+      and notice.is_warning == (any found in @sheet.reviews { not is_clear(found) })
+  }
+
   rows = maker.make_rows(@sheet.plan.robot, gait) catch refusal {
     fail Refused { reason: "Not made: {refusal.reason(@sheet.plan.robot)}." }
   }
@@ -132,6 +151,7 @@ fn App.make_walk(edit self, gait: Gait) {
   @close_form()
   @cursor = Cursor { ..@cursor, screen: :walk, row: 0 }
   @change((edit plan) => plan.rows = rows)
+  proof maker.no_joint_is_flagged(@sheet.plan, @sheet.reviews, gait)
 
   slowed = if rows[0].ms > gait.row_ms { ", slowed for the joints" } else { "" }
   done = "Made {rows.size} rows of {rows[0].ms} ms{slowed}"

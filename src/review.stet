@@ -90,6 +90,14 @@ spec fn flags_limits(flags: JointFlags, plan: Plan, row: Row) -> Bool {
   }
 }
 
+// Each row's review flags just the joints that are too fast or outside their limits.
+pub spec fn flags_joints(reviews: [Review], plan: Plan) -> Bool {
+  reviews.size == plan.rows.size and every at in 0..plan.rows.size {
+    flags_limits(reviews[at].outside_limits, plan, plan.rows[at])
+      and flags_speed(reviews[at].too_fast, plan, plan.rows[at], plan.rows[next_row(plan, at)])
+  }
+}
+
 fn review_row(plan: Plan, at: Size, dragging: [Leg]) -> Review {
   require at < plan.rows.size
   claim identical(result.stance, stance_during(plan, at, 0))

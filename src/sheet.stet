@@ -5,5 +5,6 @@ import ./review { Review }
 pub type Sheet { pub readonly plan: Plan, pub readonly reviews: List<Review> }
   // The flags are never left over from an earlier version of the plan.
   claim identical(@reviews, review.review(@plan))
+  claim review.flags_joints(@reviews, @plan)
 
 pub fn Sheet.new(take plan: Plan) -> Sheet { Sheet { reviews: review.review(plan), plan } }
