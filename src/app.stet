@@ -129,6 +129,12 @@ pub fn App.run(edit self, command: Command) {
 }
 
 fn App.obey(edit self, command: Command) {
+  claim if command is :export
+      and (old @typed).is_empty()
+      and export.can_be_exported(old @sheet.plan) {
+    @exported is some(text) and export.is_export_of(text, old @sheet.plan)
+  }
+
   // As in a spreadsheet, going on to anything else enters what was typed.
   if command is not :type_char(_) | :erase | :cancel { @enter_typed() }
   if screen_of(command) is some(screen) and screen != @cursor.screen {
