@@ -93,9 +93,7 @@ pub fn make_rows(robot: Robot, gait: Gait) -> List<Row> {
   for row in 0..gait.pattern.row_count() { poses.push(row_angles(robot, gait, row)) }
 
   ms = row_time(robot, poses, gait.row_ms)
-  rows = poses.map(angles => Row { ms, angles })
-  prove rows.map(row => row.angles) == poses
-  rows
+  poses.map(angles => Row { ms, angles })
 }
 
 fn row_time(robot: Robot, poses: [Angles], asked: Milliseconds) -> Milliseconds {
@@ -104,6 +102,8 @@ fn row_time(robot: Robot, poses: [Angles], asked: Milliseconds) -> Milliseconds 
   var ms = asked
   for at, from in poses {
     invariant ms >= asked and keeps_up_until(at, robot, poses, ms)
+
+    // If the time has grown, some move so far needs all of it.
     invariant ms == asked or not keeps_up_until(at, robot, poses, ms - 1)
 
     ms = max(ms, time_to_move(robot, from, poses[(at + 1) % poses.size]))

@@ -9,14 +9,10 @@ pub proof fn no_joint_is_flagged(plan: Plan, reviews: List<Review>, gait: Gait) 
   }
 
   poses = plan.rows.map(row => row.angles)
-  prove every at in 0..plan.rows.size { not is_any_flagged(reviews[at].outside_limits) } by {
-    prove is_within_limits(plan.robot, plan.rows[at].angles)
-  }
+  prove every at in 0..plan.rows.size { not is_any_flagged(reviews[at].outside_limits) }
 
   prove every at in 0..plan.rows.size { not is_any_flagged(reviews[at].too_fast) } by {
     next = if at + 1 == plan.rows.size { 0 } else { at + 1 }
-    prove plan.rows[at].ms == plan.rows[0].ms
     prove keeps_up(plan.robot, poses[at], poses[next], plan.rows[at].ms)
-    cases at + 1 == plan.rows.size
   }
 }
