@@ -1,5 +1,5 @@
 #!/usr/bin/env python3
-"""Types into the built program with a walk of 10,000 rows, and checks all of its export."""
+"""Types into the built program with a walk of 10,000 rows, checks its export, and replaces it."""
 import csv
 import fcntl
 import json
@@ -73,3 +73,21 @@ for row, (ms, *positions) in zip(rows, lines):
         reached = (int(position) - motor["zero"]) * degrees_per_step
         assert motor["low"] <= reached <= motor["high"]
         assert abs(reached - angle) < abs(degrees_per_step)
+
+# The longest legs, on the slowest motors, are given a wave with the longest stride and step.
+for limb in limbs:
+    limb.update(hip_length=10_000, thigh_length=10_000, shin_length=10_000)
+for motor in motors:
+    motor.update(low=-180, high=180, top_speed=1)
+with open("walk.json", "w") as file:
+    json.dump(plan, file)
+
+LEFT, DOWN = b"\x1b[D", b"\x1b[B"
+run(DOWN.join([b"g" + LEFT, b"10000", b"180", b"180", b"10000", b"10000", b"1\r\r"]))
+with open("walk.json") as file:
+    made = json.load(file)
+
+poses = [sum(row["angles"], []) for row in made["rows"]]
+widest = max(abs(a - b) for at in range(24) for a, b in zip(poses[at - 1], poses[at]))
+assert [row["ms"] for row in made["rows"]] == [widest * 1000] * 24
+assert made["robot"] == plan["robot"]
