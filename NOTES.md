@@ -1,10 +1,9 @@
 # Notes
 
 ## Open questions
-- In "Make a walk", should Left and Right change the pattern only while it's selected? For now they
-  change it from any field.
-- Should the form's body height follow a shin that's changed after the form was first opened? For now
-  it doesn't, since the form keeps its values, even if it was closed without making a walk.
+- What should happen when taking off the sag would put a grounded leg's lift below its lowest angle?
+  Exporting that would break rule 4. For now the export is refused, and says which leg and row, and
+  the angle. The other way is to export the lowest angle with a warning, and let that leg sink a bit.
 
 ## Rules that must always hold
 1. A pose is marked balanced only when the weight is inside the outline of the grounded feet.
@@ -26,6 +25,9 @@
 12. A walk that's made puts every foot where its pattern says, to the nearest degree of each joint,
     and has no row flagged `limit` or `fast`.
 13. Making a walk never changes my robot, and one that's refused changes nothing.
+14. Sag changes nothing in an export but the lifts of legs that are on the ground. With every sag at
+    0, each position is that of the angle in the table.
+15. A file that I saved before still opens, with the same robot and walk.
 
 ## Other rules
 - A leg has three joints: a hip that swings it sideways, a lift that raises the thigh, and a knee.
@@ -69,6 +71,16 @@
   tried again. If it still fails at the end, the plan is printed and the program exits with 1.
 - Once the last change has been saved, quitting doesn't look at the file again.
 
+### Sag
+- Each leg's lift sag is from 0° to 30°, and is 0 in the sample and in a file that doesn't give it.
+- In an export, a leg that the table shows on the ground in a row has its sag taken off its lift
+  angle, before that's turned into a position and rounded.
+- The table has the angles of the robot once it has sagged. So its flags, the view from above and a
+  walk that's made take no account of sag, and `fast` goes by the table's angles too.
+- A grounded lift has to be within its limits both as it's in the table and with its sag taken off.
+  So sag can stop the export of a walk that has "no trouble", and never lets through one that's
+  flagged `limit`. The cursor goes to that lift, and the last export is left as it was.
+
 ### Making a walk
 - A group of legs is still down in the first of its four rows, is raised by the step height in the
   other three, and has landed in the next. Every other foot is the body height below the hips.
@@ -87,4 +99,7 @@
   the rows come out as they were.
 - The form opens on the pattern, and Up and Down go round. Every character but a nudge is typed
   there, so none is one of the table's commands, and Tab only enters what's typed. A number or a nudge
-  for the pattern is refused.
+  for the pattern is refused. Left and Right change the pattern from any field.
+- The body height is the shortest shin each time that the form opens, until it's set by typing or
+  nudging, even to the value that it had. A number that's refused or dropped doesn't set it, and nor
+  does making a walk.
