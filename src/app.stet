@@ -67,9 +67,9 @@ pub type App {
   pub readonly typed: Text = "",
   // What the copy dialog has so far, while it's open.
   pub copying: CopyForm? = none,
-  // The form for making a walk, while it's open, and the values that it was last closed with.
+  // The form for making a walk, while it's open, and as it was last closed.
   pub readonly form: WalkForm? = none,
-  last_gait: Gait? = none,
+  last_form: WalkForm? = none,
   pub is_helping: Bool = false,
   pub readonly is_playing: Bool = false,
   pub readonly is_done: Bool = false,
@@ -248,11 +248,12 @@ fn App.go_to_next_trouble(edit self) {
 }
 
 fn App.open_form(edit self) {
-  @form = WalkForm { gait: @last_gait else Gait.new(@sheet.plan.robot) }
+  robot = @sheet.plan.robot
+  @form = @last_form?.reopened(robot) else WalkForm { gait: Gait.new(robot) }
 }
 
 fn App.close_form(edit self) {
-  if @form.take() is some(form) { @last_gait = form.gait }
+  if @form.take() is some(form) { @last_form = form }
 }
 
 fn App.move(edit self, direction: Direction) {

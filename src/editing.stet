@@ -60,7 +60,7 @@ fn App.set_selected(edit self, value: Int) {
   // A number for the form never lands in the cell behind it.
   claim if old @form is not none { identical(self, App { ..old self, form: @form }) }
 
-  if edit @form is some(form) { return form.selected.set(edit form.gait, value) }
+  if edit @form is some(form) { return form.set_selected(value) }
 
   Cursor { screen, row, column, measure, leg: selected, .. } = copy @cursor
   if screen is :robot {

@@ -852,12 +852,43 @@ test "in the form, every character but a nudge is only typed" {
   }
 }
 
-test "the form first takes its body height from the shins, and then keeps its values" {
+test "the form takes its body height from the shins each time, and keeps its other values" {
   short_shin = "\t{down}{down}70\r"
   expect answers(screen_after(short_shin + "g")) == "‹ tripod › 60 0 0 20 70 100"
 
-  keys = "g" + right + fill(:heading, "90") + escape + short_shin + each("g", "ug")
-  expect answers(screen_after(keys)) == "‹ ripple › 60 90 0 20 80 100"
+  keys = "g" + right + fill(:heading, "90") + escape + short_shin
+  expect answers(screen_after(keys + "g")) == "‹ ripple › 60 90 0 20 70 100"
+  expect answers(screen_after(keys + "ug")) == "‹ ripple › 60 90 0 20 80 100"
+}
+
+const to_shins = "\t" + down + down
+
+test "the body height follows the shins until it's typed, and is kept from then on" {
+  looked = "g" + escape + to_shins + "110\rag"
+  expect answers(screen_after(looked)) == "‹ tripod › 60 0 0 20 110 100"
+
+  typed = looked + up + up + "95\r" + escape + "100\rag"
+  expect answers(screen_after(typed)) == "‹ tripod › 60 0 0 20 95 100"
+  expect answers(screen_after(typed + escape + "ug")) == "‹ tripod › 60 0 0 20 95 100"
+  expect selected_after(typed) == "‹ tripod ›"
+}
+
+test "only a number or a nudge that's taken sets the body height, even to what it was" {
+  (keys, height) = each(
+    (Text("]"), 81),
+    (Text("]["), 80),
+    (Text("80\r"), 80),
+    (pasted("75") + down, 75),
+    (Text("-1\r"), 110),
+    (Text("7.5\r"), 110),
+    ("75" + escape, 110),
+    (right + left_key + "\t", 110),
+    (down + "][", 110),
+  )
+
+  // Escape closes the form, and so does making the walk.
+  screen = screen_after(to_shins + "g" + up + up + keys + each(escape, "\r\t") + "110\rag")
+  expect answers(screen) == "‹ tripod › 60 0 0 20 {height} 100"
 }
 
 test "Enter makes the walk and closes the form on its first row, from wherever it was opened" {

@@ -2,7 +2,7 @@
 import ./entry { Refused, within }
 import ./gait { Gait, Pattern }
 import ./plan { max_ms }
-import ./robot { max_length }
+import ./robot { Robot, max_length }
 
 pub table Field | title: Str           | help: Str {
   pattern       | "Pattern"            | "Which legs step together: three, two or one at a time."
@@ -14,7 +14,18 @@ pub table Field | title: Str           | help: Str {
   row_time      | "Row time, ms"       | "From each row to the next, or longer if a joint needs it."
 }
 
-pub data WalkForm { gait: Gait, selected: Field = :pattern }
+pub data WalkForm { gait: Gait, selected: Field = :pattern, is_height_set: Bool = false }
+
+// The body height follows the shins until the user sets it. The other values are kept.
+pub fn WalkForm.reopened(self, robot: Robot) -> WalkForm {
+  body_height = if @is_height_set { @gait.body_height } else { Gait.new(robot).body_height }
+  WalkForm { ..self, gait: Gait { ..@gait, body_height }, selected: :pattern }
+}
+
+pub fn WalkForm.set_selected(edit self, value: Int) {
+  @selected.set(edit @gait, value)
+  if @selected is :body_height { @is_height_set = true }
+}
 
 pub fn WalkForm.turn_pattern(edit self, step: Int) {
   @gait.pattern = Pattern.all[(Int(@gait.pattern) + step).floor_mod(Pattern.all.size)]
@@ -33,7 +44,7 @@ pub fn Field.get(self, gait: Gait) -> Int {
   }
 }
 
-pub fn Field.set(self, edit gait: Gait, value: Int) {
+fn Field.set(self, edit gait: Gait, value: Int) {
   claim if succeeds { @get(gait) == value } else { gait == old gait }
 
   match self {
