@@ -149,6 +149,7 @@ test "a file that isn't a valid plan is left alone" with scenarios {
       sample.replace(`"ms":200`, `"ms":0`),
       sample.replace(`"low":-45`, `"low":46`),
       sample.replace(`"body_grams":400`, `"body_grams":0`),
+      sample.replace(`"lift_sag":0`, `"lift_sag":31`),
       sample.replace(`"quarter_turn":1000`, `"quarter_turn":0`),
       "{sample.cut_text(`"rows":`).0}\"rows\":[]\}",
     )
@@ -178,7 +179,7 @@ test "e exports the motor positions, with a number that has just been entered" w
 test "a motor position with a comma is refused, and nothing is exported or saved" with scenarios {
   on_machine(() => {
     program = start()
-    press(program, "\t" + "\x1b[B".repeat(10) + "1,500\r", `"1,500": a whole number is needed`)
+    press(program, "\t" + "\x1b[B".repeat(11) + "1,500\r", `"1,500": a whole number is needed`)
     expect screen(program).contains("hip motor at 0°        1500 1500")
     expect read_file("motors.csv") is none
 
@@ -192,7 +193,7 @@ test "a motor position with a comma is refused, and nothing is exported or saved
 test "a motor position with a space is refused, and nothing is exported or saved" with scenarios {
   on_machine(() => {
     program = start()
-    press(program, "\t" + "\x1b[B".repeat(10) + "1 500\r", `"1 500": a whole number is needed`)
+    press(program, "\t" + "\x1b[B".repeat(11) + "1 500\r", `"1 500": a whole number is needed`)
     expect screen(program).contains("hip motor at 0°        1500 1500")
     expect finish(program) == 0
     expect read_file("motors.csv") is none and read_file("walk.json") is none
@@ -214,9 +215,9 @@ test "a unit or an exponent in a measure is refused, and a works after Enter" wi
   on_machine(() => {
     program = start()
     press(program, "\t\x1b[B6cm\r", "Can't read 6cm as a number.")
-    press(program, "\x1b[B".repeat(9) + "1e3\r", "Can't read 1e3 as a number.")
+    press(program, "\x1b[B".repeat(10) + "1e3\r", "Can't read 1e3 as a number.")
     expect screen(program).contains("hip motor at 0°        1500 1500")
-    press(program, "\x1b[A".repeat(9), "thigh length, mm         55   55")
+    press(program, "\x1b[A".repeat(10), "thigh length, mm         55   55")
     press(program, "62\ra", "thigh length, mm         62   62   62   62   62   62")
     expect finish(program) == 0 and read_file("motors.csv") is none
   })
@@ -295,7 +296,7 @@ test "an angle outside its limits leaves the last export as it was" with scenari
   on_machine(() => {
     write_file("motors.csv", "before")
     program = start()
-    press(program, "\t" + "\x1b[B".repeat(8) + "10\re", "LF hip is outside its limits in row 3.")
+    press(program, "\t" + "\x1b[B".repeat(9) + "10\re", "LF hip is outside its limits in row 3.")
     expect screen(program).contains("Row 3") and read_file("motors.csv") == "before"
   })
 }
@@ -377,5 +378,35 @@ test "a walk that's made is exported and saved like any other" with scenarios {
     exported = read_file("motors.csv") else panic("it was exported")
     expect exported.lines().size == 1 + 8 and exported.lines()[1].starts_with("100,1611,1500,1456,")
     expect finish(program) == 0 and screen(start()).contains("8 rows in 800 ms  no trouble")
+  })
+}
+
+const to_sag = "\t" + "\x1b[B".repeat(7)
+
+// The program wrote this before it knew of sag.
+const saved_before_sag: [u8] = embed "saved_before_sag.json"
+
+test "a file from before sag opens and exports as it did, and can be given a sag" with scenarios {
+  on_machine(() => {
+    write_file("walk.json", saved_before_sag)
+    first = start()
+    press(first, "e", "Exported 2 rows")
+    expect (read_file("motors.csv") else panic("it wasn't written")).lines()[1..] == [
+      "200,1500,1450,1500,1500,1733,1300,1500,1500,1500,1500,1733,1300,1500,1500,1500,1500,1733,1300",
+      "200,1500,1683,1300,1500,1500,1500,1500,1733,1300,1500,1500,1500,1500,1733,1300,1500,1500,1500",
+    ]
+
+    press(first, to_sag, "lift sag, °               0    0    0    0    0    0")
+    first.type_text("\x1b[C\x1b[C3\r")
+    expect finish(first) == 0
+    press(start(), "\t", "lift sag, °               0    0    3    0    0    0")
+
+    var expected = Plan.sample()
+    expected.rows = [expected.rows[1], expected.rows[3]]
+    for edit limb in expected.robot.limbs { limb.hip_length = 28 }
+    expected.robot.limbs[0].shin_length = 82
+    expected.robot.limbs[0].motors[1].zero = 1450
+    expected.robot.limbs[2].lift_sag = 3
+    expect json.decode_saved<Plan>(read_file("walk.json") else panic("it's gone")) == expected
   })
 }

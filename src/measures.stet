@@ -1,6 +1,8 @@
 // The numbers that describe a robot, as a list that the user can read and fill in.
 import ./entry { Refused, within }
-import ./robot { Joint, Leg, Limb, Motor, Robot, max_grams, max_length, max_speed, max_steps }
+import ./robot {
+  Joint, Leg, Limb, Motor, Robot, max_grams, max_length, max_sag, max_speed, max_steps,
+}
 
 pub table OfLimb | title: Str            | help: Str {
   hip_length     | "hip length, mm"      | "From the hip's axis to the lift's."
@@ -10,6 +12,7 @@ pub table OfLimb | title: Str            | help: Str {
   mount_y        | "mounted left, mm"    | "From the middle of the body. The right side is negative."
   direction      | "points at, °"        | "With the hip at 0°. Forward is 0, left 90 and right -90."
   grams          | "leg weight, g"       | "It's counted as if it were all at the knee."
+  lift_sag       | "lift sag, °"         | "An export takes it off the lift while the foot is down."
 }
 
 pub table OfMotor | title: Str       | help: Str {
@@ -68,6 +71,7 @@ pub fn Measure.get(self, robot: Robot, leg: Leg) -> Int {
     :limb(:mount_y) => limb.mount_y
     :limb(:direction) => limb.direction
     :limb(:grams) => limb.grams
+    :limb(:lift_sag) => limb.lift_sag
     :motor(joint, :low) => robot.motor(leg, joint).low
     :motor(joint, :high) => robot.motor(leg, joint).high
     :motor(joint, :top_speed) => robot.motor(leg, joint).top_speed
@@ -104,6 +108,7 @@ fn set_limb(edit limb: Limb, which: OfLimb, value: Int) {
     :mount_y => limb.mount_y = within(value, -max_length, max_length)
     :direction => limb.direction = within(value, -180, 180)
     :grams => limb.grams = within(value, 0, max_grams)
+    :lift_sag => limb.lift_sag = within(value, 0, max_sag)
   }
 }
 

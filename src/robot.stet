@@ -7,11 +7,14 @@ pub const max_grams = 1_000_000
 pub const max_speed = 1_000_000
 pub const max_steps = 1_000_000
 
+pub const max_sag = 30
+
 // Lengths are in millimeters, and an offset is from the middle of the body.
 pub type Length = Int where 0 <= it <= max_length
 pub type Offset = Int where -max_length <= it <= max_length
 pub type Grams = Int where 0 <= it <= max_grams
 pub type Angle = Int where -180 <= it <= 180              // degrees
+pub type Sag = Int where 0 <= it <= max_sag               // degrees
 pub type Speed = Int where 1 <= it <= max_speed           // degrees a second
 pub type Steps = Int where -max_steps <= it <= max_steps  // the motor's own units
 
@@ -61,6 +64,8 @@ pub data Limb {
   shin_length: Length,
   // This weight is taken to be at the knee.
   grams: Grams,
+  // How far the lift gives while the leg carries the robot.
+  lift_sag: Sag = 0,
   motors: [Motor; 3],
 }
 

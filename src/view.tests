@@ -254,7 +254,7 @@ test "the body's measures are at the end, with one cell each" {
 }
 
 test "narrowing a limit flags the angles past it, and doesn't change them" {
-  keys = "\t" + down.repeat(8) + "10\t"
+  keys = "\t" + down.repeat(9) + "10\t"
   expect plan_after(keys).rows == Plan.sample().rows
     and screen_after(keys).contains("ok 98   limit")
 }
@@ -263,7 +263,7 @@ test "a value that one leg can't take is given to none" {
   var plan = Plan.sample()
   plan.robot.limbs[0].motors[0] = robot.Motor { ..plan.robot.limbs[0].motors[0], low: 50, high: 60 }
   plan.robot.limbs[1].motors[0].high = 60
-  expect plan_after("\t" + down.repeat(7) + "a", plan) == plan
+  expect plan_after("\t" + down.repeat(8) + "a", plan) == plan
 }
 
 test "rows can't be changed from the robot's screen" {
@@ -631,7 +631,7 @@ test "whichever way the weight is moved, a row is thin or tips just when the mod
 
 // A cell of either screen, by the keys that reach it.
 type Cell { is_robot: Bool, downs: Downs, rights: Rights }
-type Downs = Int where 0 <= it <= 26
+type Downs = Int where 0 <= it <= 27
 type Rights = Int where 0 <= it <= 18
 
 fn app_at(cell: Cell) -> App {
@@ -965,4 +965,37 @@ test "a walk that tips is still made, with a warning" {
 test "a walk that's slowed and has trouble says both" {
   screen = screen_after(center_at(70, 0) + "g" + fill(:row_time, "1") + "\r")
   expect screen.contains("Made 8 rows of 74 ms, slowed for the joints, but this walk has trouble.")
+}
+
+const to_sag = "\t" + down.repeat(7)
+
+fn sags_after(keys: Str) -> List<Int> {
+  plan_after(keys).robot.limbs.map(limb => Int(limb.lift_sag))
+}
+
+test "the lift's sag is below the leg's weight, and is entered like any measure" {
+  lines = screen_after(to_sag).lines().map(line => Text(line))
+  at = lines.find_where(line => line.starts_with("leg weight, g")) else panic("it isn't shown")
+  expect lines[at + 1].starts_with("lift sag, °               0    0    0    0    0    0")
+
+  expect sags_after(to_sag + right + each("4\r", "]]]]][")) == [0, 4, 0, 0, 0, 0]
+  expect sags_after(to_sag + "4\ra") == [4, 4, 4, 4, 4, 4]
+}
+
+test "a sag is a whole number from 0 to 30" {
+  refused = to_sag + each("31\r", "-1\r", "2.5\r", "[")
+  expect plan_after(refused) == Plan.sample()
+  expect screen_after(refused + "u").contains("There's nothing to undo.")
+  expect screen_after(to_sag + "31\r").contains("31 is outside 0 to 30.")
+
+  expect sags_after(to_sag + "30\r") == [30, 0, 0, 0, 0, 0]
+  expect plan_after(to_sag + "30\ru") == Plan.sample()
+}
+
+test "sag changes nothing on the walk's screen, or in a walk that's made" (sags: [robot.Sag; 6]) {
+  plan = each(Plan.sample(), tips_halfway())
+  var sagging = copy plan
+  for leg, sag in sags { sagging.robot.limbs[leg].lift_sag = sag }
+  keys = each("", "t...", "g\r")
+  expect screen_after(keys, sagging, (125, 40)) == screen_after(keys, plan, (125, 40))
 }
