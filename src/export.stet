@@ -3,8 +3,9 @@ part proofs/export
 
 import csv
 import system
-import ./plan { Plan, Row }
-import ./robot { Angle, Joint, Leg, Motor, Robot }
+import ./motion { stance_during }
+import ./plan { Plan }
+import ./robot { Joint, Leg, Motor }
 
 // Where the motor would be at this angle if it could stop between steps, in 90ths of a step.
 spec fn exact(motor: Motor, angle: Int) -> Int { motor.zero * 90 + angle * motor.quarter_turn }
@@ -27,7 +28,7 @@ spec fn has_position(motor: Motor, angle: Int) -> Bool {
 
 // Returns the nearest whole position that's within the joint's limits. It's none if the angle is
 // outside them, or if they're so close together that the motor has no step between them.
-pub fn position(motor: Motor, angle: Angle) -> Int? {
+pub fn position(motor: Motor, angle: Int) -> Int? {
   claim if result is some(steps) { is_faithful(motor, angle, steps) }
   claim if result is some(steps) {
     every other: Int {
@@ -49,32 +50,47 @@ pub fn position(motor: Motor, angle: Angle) -> Int? {
   motor.zero + nearest.clamp(least, most)
 }
 
-// The first joint that has no position.
-pub data Refusal { row: Size, leg: Leg, joint: Joint }
+// The angle that a motor is sent to. It's the table's, less the sag for the lift of a leg that's on
+// the ground in that row.
+spec fn sent_angle(plan: Plan, at: Int, leg: Int, joint: Int) -> Int {
+  is_loaded = joint == Int(Joint.lift) and stance_during(plan, at, 0).legs[leg].is_grounded
+  plan.rows[at].angles[leg][joint] - if is_loaded { plan.robot.limbs[leg].lift_sag } else { 0 }
+}
 
-spec fn has_positions(robot: Robot, row: Row) -> Bool {
-  every leg in 0..6, joint in 0..3 {
-    has_position(robot.limbs[leg].motors[joint], row.angles[leg][joint])
-  }
+// The motor can be sent there, and the joint is still within its limits once it has sagged.
+spec fn can_be_sent(plan: Plan, at: Int, leg: Int, joint: Int) -> Bool {
+  motor = plan.robot.limbs[leg].motors[joint]
+  has_position(motor, sent_angle(plan, at, leg, joint))
+    and motor.low <= plan.rows[at].angles[leg][joint] <= motor.high
+}
+
+// The first joint that has no position, and the angle that its motor would have been sent to.
+pub data Refusal { row: Size, leg: Leg, joint: Joint, angle: Int }
+
+spec fn has_positions(plan: Plan, at: Int) -> Bool {
+  every leg in 0..6, joint in 0..3 { can_be_sent(plan, at, leg, joint) }
 }
 
 pub spec fn can_be_exported(plan: Plan) -> Bool {
-  every row in plan.rows { has_positions(plan.robot, row) }
+  every at in 0..plan.rows.size { has_positions(plan, at) }
 }
 
 spec fn is_justified(refusal: Refusal, plan: Plan) -> Bool {
-  plan.rows.get(refusal.row) is some(row)
-    and not has_position(
-      plan.robot.limbs[Int(refusal.leg)].motors[Int(refusal.joint)],
-      row.angles[Int(refusal.leg)][Int(refusal.joint)],
-    )
+  Refusal { row, leg, joint, angle } = refusal
+  row < plan.rows.size
+    and not can_be_sent(plan, row, Int(leg), Int(joint))
+    and angle == sent_angle(plan, row, Int(leg), Int(joint))
 }
 
 type Positions = [[Int; 3]; 6]
 
-spec fn is_faithful_row(robot: Robot, row: Row, positions: Positions) -> Bool {
+spec fn is_faithful_row(plan: Plan, at: Int, positions: Positions) -> Bool {
   every leg in 0..6, joint in 0..3 {
-    is_faithful(robot.limbs[leg].motors[joint], row.angles[leg][joint], positions[leg][joint])
+    is_faithful(
+      plan.robot.limbs[leg].motors[joint],
+      sent_angle(plan, at, leg, joint),
+      positions[leg][joint],
+    )
   }
 }
 
@@ -83,31 +99,30 @@ fn positions(plan: Plan) -> List<Positions> {
   claim if fails refusal { is_justified(refusal, plan) }
   claim if succeeds {
     result.size == plan.rows.size
-      and every at in 0..result.size { is_faithful_row(plan.robot, plan.rows[at], result[at]) }
+      and every at in 0..result.size { is_faithful_row(plan, at, result[at]) }
   }
 
   var found = List<Positions>()
-  for at, row in plan.rows { found.push(row_positions(plan.robot, row, at)) }
+  for at in 0..plan.rows.size { found.push(row_positions(plan, at)) }
   found
 }
 
-fn row_positions(robot: Robot, row: Row, at: Size) -> Positions {
-  claim succeeds == has_positions(robot, row)
-  claim if fails Refusal { row: named, leg, joint } {
-    named == at
-      and not has_position(
-        robot.limbs[Int(leg)].motors[Int(joint)],
-        row.angles[Int(leg)][Int(joint)],
-      )
-  }
+fn row_positions(plan: Plan, at: Size) -> Positions {
+  require at < plan.rows.size
+  claim succeeds == has_positions(plan, at)
+  claim if fails refusal { refusal.row == at and is_justified(refusal, plan) }
+  claim if succeeds { is_faithful_row(plan, at, result) }
 
-  claim if succeeds { is_faithful_row(robot, row, result) }
-
+  stance = stance_during(plan, at, 0)
   var found = [[0; 3]; 6]
-  for leg in 0..6 {
-    for joint in 0..3 {
-      found[leg][joint] = position(robot.limbs[leg].motors[joint], row.angles[leg][joint])
-        else fail Refusal { row: at, leg: Leg.all[leg], joint: Joint.all[joint] }
+  for leg, limb in plan.robot.limbs {
+    sag = if stance.legs[leg].is_grounded { limb.lift_sag } else { 0 }
+    for joint, motor in limb.motors {
+      wanted = plan.rows[at].angles[leg][joint]
+      angle = if Joint.all[joint] is :lift { wanted - sag } else { wanted }
+      refusal = Refusal { row: at, leg: Leg.all[leg], joint: Joint.all[joint], angle }
+      if not motor.allows(wanted) { fail refusal }
+      found[leg][joint] = position(motor, angle) else fail refusal
     }
   }
 
@@ -121,7 +136,7 @@ pub spec fn is_export_of(text: [u8], plan: Plan) -> Bool {
   csv.is_table(text, ',', system.no_limit)
     and lines.size == 1 + plan.rows.size
     and is_heading(lines[0])
-    and every at, row in plan.rows { is_line_for(lines[1 + at], plan.robot, row) }
+    and every at in 0..plan.rows.size { is_line_for(lines[1 + at], plan, at) }
 }
 
 // After the time come the legs in order, each with its hip, lift and knee.
@@ -133,12 +148,12 @@ spec fn is_heading(cells: [List<u8>]) -> Bool {
   }
 }
 
-spec fn is_line_for(cells: [List<u8>], robot: Robot, row: Row) -> Bool {
-  cells.size == 19 and parsed_int(cells[0]) == row.ms and every leg: Leg, joint: Joint {
+spec fn is_line_for(cells: [List<u8>], plan: Plan, at: Int) -> Bool {
+  cells.size == 19 and parsed_int(cells[0]) == plan.rows[at].ms and every leg: Leg, joint: Joint {
     parsed_int(cells[column_of(leg, joint)]) is some(steps)
       and is_faithful(
-        robot.limbs[Int(leg)].motors[Int(joint)],
-        row.angles[Int(leg)][Int(joint)],
+        plan.robot.limbs[Int(leg)].motors[Int(joint)],
+        sent_angle(plan, at, Int(leg), Int(joint)),
         steps,
       )
   }
@@ -155,12 +170,10 @@ pub fn to_csv(plan: Plan) -> Text {
   var lines: List<List<Text>> = [heading()]
   for at, row in positions(plan) {
     invariant lines.size == 1 + at and is_heading(as_bytes(lines[0]))
-    invariant every i in 0..at {
-      is_line_for(as_bytes(lines[1 + i]), plan.robot, plan.rows[i])
-    }
+    invariant every i in 0..at { is_line_for(as_bytes(lines[1 + i]), plan, i) }
 
     line = cells(plan.rows[at].ms, row)
-    proof line_is_faithful(line, plan.robot, plan.rows[at], row)
+    proof line_is_faithful(line, plan, at, row)
     lines.push(line)
   }
 

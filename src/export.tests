@@ -1,3 +1,6 @@
+import ./robot { Angle, Sag }
+import ./sheet { Sheet }
+
 fn servo() -> Motor {
   Motor { low: -50, high: 50, top_speed: 300, zero: 1500, quarter_turn: 1000 }
 }
@@ -35,7 +38,7 @@ test "the file has a heading and a line for each row" {
 test "an angle outside its limits stops the export, which says where" {
   var plan = Plan.sample()
   plan.rows[2].angles[4][1] = 76
-  expect to_csv(plan) fails Refusal { row: 2, leg: :right_middle, joint: :lift }
+  expect to_csv(plan) fails Refusal { row: 2, leg: :right_middle, joint: :lift, angle: 76 }
 }
 
 test "each number in the file turns its joint to an angle within its limits" (
@@ -63,4 +66,64 @@ test "each number in the file turns its joint to an angle within its limits" (
       expect F64(motor.low) <= degrees <= F64(motor.high)
     }
   }
+}
+
+fn sagging(sag: Sag) -> Plan {
+  var plan = Plan.sample()
+  for edit limb in plan.robot.limbs { limb.lift_sag = sag }
+  plan
+}
+
+test "sag can take a lift to its lowest angle, but not past it" {
+  var plan = sagging(4)
+  plan.robot.limbs[0].motors[1].low = -5
+
+  // That limit is at 1444.4.
+  expect to_csv(plan).lines()[1].starts_with("200,1378,1445,")
+  plan.robot.limbs[0].motors[1].low = -4
+  expect to_csv(plan) fails Refusal { row: 0, leg: :left_front, joint: :lift, angle: -5 }
+}
+
+test "sag doesn't let through a lift that the table has above its limit" {
+  var plan = sagging(4)
+  plan.rows = [plan.rows[0]]
+  plan.robot.limbs[1].motors[1].high = -1
+  expect to_csv(plan) fails Refusal { row: 0, leg: :left_middle, joint: :lift, angle: -4 }
+}
+
+test "sag can't take a lift past half a turn" {
+  var plan = sagging(30)
+  plan.rows[0].angles = [[0, -170, 170]; 6]
+  for edit limb in plan.robot.limbs { limb.motors = [Motor { ..servo(), low: -180, high: 180 }; 3] }
+  expect to_csv(plan) fails Refusal { row: 0, leg: :left_front, joint: :lift, angle: -200 }
+}
+
+type Lift = Int where -60 <= it <= 60
+type Tolerance = Int where 0 <= it <= 60
+
+test "an export with sag is that of a walk whose grounded lifts were lowered by hand" (
+  sags: [Sag; 6],
+  lifts: [Lift; 6],
+  tolerance: Tolerance,
+  is_reversed: Bool,
+) {
+  var plan = Plan.sample()
+  plan.robot.ground_tolerance = tolerance
+  for leg, lift in lifts { plan.rows[2].angles[leg][1] = lift }
+  if is_reversed { plan.robot.limbs[4].motors[1].quarter_turn = -777 }
+
+  var by_hand = copy plan
+  for leg, sag in sags { plan.robot.limbs[leg].lift_sag = sag }
+  for at, found in Sheet.new(plan).reviews {
+    for leg, sag in sags {
+      if found.stance.legs[leg].is_grounded { by_hand.rows[at].angles[leg][1] -= sag }
+    }
+  }
+
+  expected = to_csv(by_hand) catch refusal {
+    expect to_csv(plan) fails Refusal { row: 2, joint: :lift, .. } and refusal.angle < -60
+    return
+  }
+
+  expect to_csv(plan) == expected
 }

@@ -410,3 +410,89 @@ test "a file from before sag opens and exports as it did, and can be given a sag
     expect json.decode_saved<Plan>(read_file("walk.json") else panic("it's gone")) == expected
   })
 }
+
+// Types the keys, exports, and returns the lines after the heading.
+fn export_after(program: HostProcess, keys: Str) -> List<Text> {
+  program.type_text(keys + "e")
+  wait(1s)
+  expect screen(program).contains("Exported")
+  (read_file("motors.csv") else panic("it wasn't written")).lines()[1..].map(line => Text(line))
+}
+
+fn lifts(line: Str) -> Text {
+  cells = line.split(',').list()
+  List.filled_by(6, leg => Text(cells[2 + 3 * leg])).join(" ")
+}
+
+test "sag comes off the grounded lifts before they're rounded" with scenarios {
+  on_machine(() => {
+    program = start()
+    expect export_after(program, to_sag)[0]
+      == "200,1378,1489,1600,1656,1500,1522,1344,1500,1433,1344,1500,1433,1656,1500,1522,1378,1489,1600"
+
+    lines = export_after(program, "4\ra")
+    expect lines[0]
+      == "200,1378,1444,1600,1656,1456,1522,1344,1456,1433,1344,1456,1433,1656,1456,1522,1378,1444,1600"
+    expect lifts(lines[1]) == "1456 1733 1456 1733 1456 1733"
+
+    press(program, "\t", "  1 200│ -11   -1    9│  14    0    2│ -14    0   -6│●●● ●●● ok 98")
+    expect screen(program).contains("no trouble")
+  })
+}
+
+test "one leg's sag works on a reversed motor, and changes no other column" with scenarios {
+  on_machine(() => {
+    program = start()
+    before = export_after(program, "")
+    after =
+      export_after(program, to_sag + "\x1b[C".repeat(4) + "6" + "\x1b[B".repeat(10) + "-1000\r")
+    expect after.size == 4
+    for at, line in before {
+      var cells = line.split(',').map(cell => Text(cell))
+      cells[14] = if at < 3 { "1567" } else { "1267" }
+      expect after[at] == cells.join(",")
+    }
+  })
+}
+
+test "a lift gets its sag just when the table shows its foot on the ground" with scenarios {
+  on_machine(() => {
+    program = start()
+    raised = export_after(program, to_sag + "4\ra\t" + "\x1b[C".repeat(4) + "5\r")
+    expect screen(program).contains("In the air: LM 6 mm.")
+    expect lifts(raised[0]) == "1444 1556 1456 1456 1456 1444"
+
+    grounded = export_after(program, "\t" + "\x1b[A".repeat(9) + "10\t")
+    expect screen(program).lines()[3].contains("●●● ●●●")
+    expect lifts(grounded[0]) == "1444 1511 1456 1456 1456 1444"
+  })
+}
+
+test "a walk that's made gets its sag only as it's exported" with scenarios {
+  on_machine(() => {
+    program = start()
+    lines = export_after(program, to_sag + "4\rag\r")
+    expect screen(program).contains("  1 100│  10    0   -4│")
+    expect lines.size == 8 and lines[0].starts_with("100,1611,1456,1456,")
+    expect lifts(lines[1]) == "1733 1456 1733 1456 1733 1456"
+  })
+}
+
+test "a sag that takes a lift past its limit stops the export, which says so" with scenarios {
+  on_machine(() => {
+    var plan = Plan.sample()
+    (plan.robot.limbs[2].lift_sag, plan.robot.limbs[2].motors[1].low) = (4, -4)
+    write_file("walk.json", json.encode(plan))
+    write_file("motors.csv", "before")
+    program = start()
+    press(
+      program,
+      "\te",
+      "Not exported: LR lift would need -5° with sag in row 3, outside -4° to 75°.",
+    )
+    expect screen(program).contains("Row 3") and read_file("motors.csv") == "before"
+
+    // The cursor is on that lift.
+    expect lifts(export_after(program, "]")[2]).starts_with("1500 1500 1456 ")
+  })
+}

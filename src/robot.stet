@@ -85,7 +85,7 @@ pub Robot is Json
 pub fn Robot.limb(self, leg: Leg) -> Limb { @limbs[Int(leg)] }
 pub fn Robot.motor(self, leg: Leg, joint: Joint) -> Motor { @limbs[Int(leg)].motors[Int(joint)] }
 
-pub fn Motor.allows(self, angle: Angle) -> Bool { @low <= angle <= @high }
+pub fn Motor.allows(self, angle: Int) -> Bool { @low <= angle <= @high }
 
 // A small kit with ordinary servos, which a new file starts with.
 pub fn Robot.sample() -> Robot {

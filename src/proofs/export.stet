@@ -10,9 +10,10 @@ spec fn spells(cells: [Text], ms: Int, row: Positions) -> Bool {
   }
 }
 
-proof fn line_is_faithful(line: [Text], robot: Robot, row: Row, positions: Positions) {
-  require spells(line, row.ms, positions), is_faithful_row(robot, row, positions)
-  claim is_line_for(as_bytes(line), robot, row)
+proof fn line_is_faithful(line: [Text], plan: Plan, at: Size, positions: Positions) {
+  require at < plan.rows.size
+  require spells(line, plan.rows[at].ms, positions), is_faithful_row(plan, at, positions)
+  claim is_line_for(as_bytes(line), plan, at)
 
   prove every leg: Leg, joint: Joint {
     parsed_int(line[column_of(leg, joint)]) == positions[Int(leg)][Int(joint)]
