@@ -163,7 +163,13 @@ fn App.obey(edit self, command: Command) {
     :give_all_legs => @give_all_legs()
     :undo => @undo()
     :redo => @redo()
-    :export => @prepare_export()
+    :export => {
+      prove if (old @typed).is_empty() { identical(@sheet.plan, old @sheet.plan) }
+      @prepare_export()
+      prove if (old @typed).is_empty() {
+        @exported is some(text) and export.is_export_of(text, old @sheet.plan)
+      }
+    }
     :help => @is_helping = true
     :quit => @is_done = true
   }

@@ -38,6 +38,7 @@ fn App.enter_typed(edit self) {
   // The cell gets just the number that was typed. If that's refused, it's dropped and that's all.
   claim if succeeds and not (old @typed).is_empty() { parsed_int(old @typed) == @selected_value() }
   claim if fails { identical(self, App { ..old self, typed: "" }) }
+  claim if (old @typed).is_empty() { succeeds and identical(@sheet, old @sheet) }
 
   typed = replace(edit @typed, "")
   if typed.is_empty() { return }

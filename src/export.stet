@@ -84,14 +84,15 @@ spec fn is_justified(refusal: Refusal, plan: Plan) -> Bool {
 
 type Positions = [[Int; 3]; 6]
 
+// The number depends on nothing but the motor and the angle that it's sent to, so a sag can't shift
+// another joint by even a step.
+spec fn is_position_of(plan: Plan, at: Int, leg: Int, joint: Int, steps: Int) -> Bool {
+  (motor, angle) = (plan.robot.limbs[leg].motors[joint], sent_angle(plan, at, leg, joint))
+  is_faithful(motor, angle, steps) and position(motor, angle) == steps
+}
+
 spec fn is_faithful_row(plan: Plan, at: Int, positions: Positions) -> Bool {
-  every leg in 0..6, joint in 0..3 {
-    is_faithful(
-      plan.robot.limbs[leg].motors[joint],
-      sent_angle(plan, at, leg, joint),
-      positions[leg][joint],
-    )
-  }
+  every leg in 0..6, joint in 0..3 { is_position_of(plan, at, leg, joint, positions[leg][joint]) }
 }
 
 fn positions(plan: Plan) -> List<Positions> {
@@ -151,11 +152,7 @@ spec fn is_heading(cells: [List<u8>]) -> Bool {
 spec fn is_line_for(cells: [List<u8>], plan: Plan, at: Int) -> Bool {
   cells.size == 19 and parsed_int(cells[0]) == plan.rows[at].ms and every leg: Leg, joint: Joint {
     parsed_int(cells[column_of(leg, joint)]) is some(steps)
-      and is_faithful(
-        plan.robot.limbs[Int(leg)].motors[Int(joint)],
-        sent_angle(plan, at, Int(leg), Int(joint)),
-        steps,
-      )
+      and is_position_of(plan, at, Int(leg), Int(joint), steps)
   }
 }
 
