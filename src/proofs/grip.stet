@@ -132,8 +132,9 @@ proof fn spacing_repeats(lap: [Spacing?], now: Int, other: Int, moment: Int) {
   require lap.size > 0, now.floor_mod(lap.size) == other.floor_mod(lap.size)
   claim spacing_at(lap, moment) == spacing_at(lap, moment - other + now)
 
-  // The two moments are a whole number of laps apart.
   laps = now.floor_div(lap.size) - other.floor_div(lap.size)
+
+  // The two moments are a whole number of laps apart.
   prove now - other == laps * lap.size
 }
 

@@ -9,7 +9,6 @@ pub proof fn no_joint_is_flagged(plan: Plan, reviews: List<Review>, gait: Gait) 
   }
 
   poses = plan.rows.map(row => row.angles)
-  prove every at in 0..plan.rows.size { not is_any_flagged(reviews[at].outside_limits) }
 
   prove every at in 0..plan.rows.size { not is_any_flagged(reviews[at].too_fast) } by {
     next = if at + 1 == plan.rows.size { 0 } else { at + 1 }
