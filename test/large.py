@@ -1,8 +1,9 @@
 #!/usr/bin/env python3
-"""Types into the built program with a walk of 10,000 rows, checks its export, and replaces it."""
+"""Types into the built program with a walk of 10,000 rows, checks its exports, and replaces it."""
 import csv
 import fcntl
 import json
+import math
 import os
 import pty
 import random
@@ -73,6 +74,42 @@ for row, (ms, *positions) in zip(rows, lines):
         reached = (int(position) - motor["zero"]) * degrees_per_step
         assert motor["low"] <= reached <= motor["high"]
         assert abs(reached - angle) < abs(degrees_per_step)
+
+
+def grounded_feet(row):
+    """Says of each foot whether it's within the ground tolerance of the lowest part of the robot."""
+    knees, feet = [], []
+    for limb, (_, lift, knee) in zip(limbs, row["angles"]):
+        knees.append(limb["thigh_length"] * math.sin(math.radians(lift)))
+        feet.append(knees[-1] - limb["shin_length"] * math.cos(math.radians(lift + knee)))
+
+    floor = round(1000 * min(0, *knees, *feet))
+    return [round(1000 * z) - floor <= 1000 * plan["robot"]["ground_tolerance"] for z in feet]
+
+
+def export(walk):
+    with open("walk.json", "w") as file:
+        json.dump(walk, file)
+    os.remove("motors.csv")
+    run(b"e")
+    with open("motors.csv") as file:
+        return file.read()
+
+
+# With sag, the export is that of the same walk with its grounded lifts lowered by hand.
+plan["robot"]["ground_tolerance"] = 20
+by_hand = json.loads(json.dumps(plan))
+for leg, limb in enumerate(limbs):
+    lift = limb["motors"][1]
+    limb["lift_sag"] = min(5 * (leg + 1), lift["high"] - lift["low"])
+    for row in plan["rows"]:
+        row["angles"][leg][1] = rng.randint(lift["low"] + limb["lift_sag"], lift["high"])
+
+for row, lowered in zip(plan["rows"], by_hand["rows"]):
+    for leg, is_grounded in enumerate(grounded_feet(row)):
+        lowered["angles"][leg][1] = row["angles"][leg][1] - is_grounded * limbs[leg]["lift_sag"]
+
+assert by_hand["rows"] != plan["rows"] and export(plan) == export(by_hand)
 
 # The longest legs, on the slowest motors, are given a wave with the longest stride and step.
 for limb in limbs:
