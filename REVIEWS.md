@@ -1,5 +1,52 @@
 # Reviews
 
+## 2027-01-08, of 9235f89 (a second look)
+**One bug was found.** It loses work, but only with a long walk and a backlog of keys. Everything
+below was tried on the built program, in a terminal.
+
+### The bug: closing the terminal while the program is busy can lose an edit that it has shown
+- **Input.** Take the sample's file, with its 4 rows repeated to make 1,000. Press Left, and type 777
+  and Enter for row 1's `ms`. As soon as the title shows the new total, send 90 `]` at once, as a link
+  that has stalled would for a key that was held for 3 s. Two seconds later, close the terminal or
+  send SIGTERM.
+- **The right answer.** The file has 777 or a later value, or the work is printed with a message that
+  it wasn't saved. That's rule 7 of NOTES.md. README.md says that a save is tried whenever the screen
+  closes, and names only a power cut and `kill -9` as losing changes, of the last quarter second.
+- **What it did.** The screen showed 777 all that time, with no "Not saved". The program ended 5 s
+  after the signal, and the file still had 200. The work wasn't printed. SIGTERM's only message was
+  "stopped: the grace period after a signal ran out". It did so on every try.
+- **How far it goes.** It also happens with 200 rows and 300 keys. The edit was kept with 1,000 rows
+  and 30 keys, with 24 rows and 300 keys, and after Ctrl-C, which took 15 s. With keys that came
+  evenly at 30 a second, what the screen had shown was always saved. But the program could still be
+  stopped without its last save, losing nudges that it hadn't shown yet.
+
+### For the owner to decide
+1. **Backspace does nothing on a terminal that sends Ctrl-H for it,** even with `stty erase ^H`. So
+   `1`, Backspace, `2`, Enter stores 12. The cell does show 12 before Enter. Delete doesn't erase
+   either.
+2. **On a terminal that isn't set to UTF-8, a typed character that isn't ASCII can be dropped.** With
+   Latin-1, `2½` stores 2, and with Windows-1252, `–20` with a dash stores 20. There's no message,
+   though rule 8 asks for one. The screens need UTF-8 anyway, so I didn't count it as a bug.
+
+### What was tried
+- **Making a walk.** 400 random robots and gaits, with every pattern, any heading and turns of up to
+  120°, against a model written from README.md and NOTES.md that moves the body across the floor. In
+  all 165 walks, each angle was the nearest degree and the row time was right. All 235 refusals had
+  the model's words, with its leg, row, joint and angle, and left the file's plan as it was.
+- **Keys.** Other terminals' sequences, keys with Shift, Ctrl or Alt in mid-number, and pastes with
+  tabs, line ends, escapes, invisible characters, bad UTF-8 or a megabyte of text. Commands while the
+  help or the copy dialog is open, typing during playback, a walk of one row, and resizing the form.
+- **Starting.** 28 odd command lines, with missing folders, odd names, devices for `--out`, and no
+  terminal. 16 files edited by hand: a byte order mark and CRLF are read, and the 14 bad ones are
+  refused with a reason and left alone.
+- **Saving.** Limits on file size and on open files leave the old file whole, and say so. After
+  another program's change, the work that's printed at Ctrl-C or SIGTERM opens as it was, and moving
+  the other file away lets the save through. Saves go on during playback.
+- **An old file.** One saved by the first version (f429cb2) opens with the same robot and walk, and
+  gives the same export, byte for byte.
+- **Long sessions.** 3,000 edits and 3,000 undos of a 24-row walk take 5 ms each, and 22 MB in all. A
+  nudge that is held for 3 s leaves about 1 s of work with 200 rows, and 10 s with 1,000.
+
 ## 2027-01-08, of 86e6c6e (with lift sag)
 **No bug was found.** Everything below was tried on the built program, in a terminal.
 
