@@ -7,6 +7,7 @@ import fcntl
 import json
 import os
 import pty
+import random
 import re
 import select
 import signal
@@ -103,3 +104,46 @@ for rows, nudges in [(1000, 90), (200, 300)]:
         program.stop(how)
         saved = saved_plan()["rows"][0]["ms"]
         assert program.shown_time() <= saved <= 777 + nudges, (rows, how, saved)
+
+
+def nudges(rows):
+    """Far more keys than the program can get through in the 5 s that a signal leaves it."""
+    return bytes(rng.choices(b"]}", k=min(100_000 // rows, 4000)))
+
+
+rng = random.Random(1)
+ENDINGS = ["close", signal.SIGTERM, signal.SIGINT, signal.SIGQUIT, signal.SIGKILL]
+
+# Whatever the walk's length, and however and whenever it's stopped, the file has what was shown.
+for how in ENDINGS:
+    for rows in [24, 4 * rng.randint(25, 250), 4 * rng.randint(250, 750)]:
+        program = start(rows)
+        for ms in range(777, 777 + rng.randint(1, 3)):
+            program.send(b"%d\r" % ms)
+            program.wait_for_time(ms)
+
+        program.send(rng.choice([nudges(rows), nudges(rows).replace(b"}", b"]ur")]))
+
+        # A kill may lose the last quarter of a second. The rest is for a busy machine.
+        is_killed = how == signal.SIGKILL
+        shown = program.shown_time()
+        program.watch(2 if is_killed else rng.uniform(0.02, 0.4))
+        program.stop(how)
+        saved = saved_plan()["rows"][0]["ms"]
+        assert saved >= (shown if is_killed else program.shown_time()), (rows, how, saved)
+
+# If it can't be saved, it's printed.
+for rows in [24, 1000]:
+    program = start(rows)
+    with open("walk.json", "w") as file:
+        file.write("another program's")
+
+    program.send(b"777\r")
+    program.wait_for_time(777)
+    program.send(nudges(rows))
+    program.watch(0.3)
+    program.stop(signal.SIGTERM)
+    text = program.text()
+    assert "can't save your work, so it's printed above" in text, (rows, text[-200:])
+    printed, _ = json.JSONDecoder().raw_decode(text[text.index('{"robot"') :])
+    assert len(printed["rows"]) == rows and printed["rows"][0]["ms"] >= program.shown_time()
