@@ -14,7 +14,8 @@
 5. Feet that slide against each other on the ground are flagged, however many rows the slide takes.
    Looking at them at each hundredth of a move is often enough.
 6. Copying a leg changes that leg and no other.
-7. My work isn't lost: it's saved, or I'm told that it wasn't.
+7. My work isn't lost: it's saved, or I'm told that it wasn't. When the terminal closes or SIGTERM
+   comes, that goes for every change that the screen has shown, however many keys are waiting.
 8. A number that I type is stored just as I typed it, or I'm told that it was refused and nothing
    changes.
 9. A distance that's shown for the weight is its distance to the outline of the grounded feet.
@@ -69,6 +70,8 @@
 - A file that can't be read as a plan is left alone, and the program exits with 1.
 - If another program changes the file, it isn't overwritten. A failed save stays on the screen and is
   tried again. If it still fails at the end, the plan is printed and the program exits with 1.
+- A signal, or closing the terminal, drops the keys that are waiting. The program then has 5 s to
+  finish the key in hand and save. Ctrl-C is a key, and waits its turn.
 - Once the last change has been saved, quitting doesn't look at the file again.
 
 ### Sag

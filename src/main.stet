@@ -6,6 +6,7 @@ import file_details { resolve_link }
 import io
 import json
 import screen_io { ScreenIo }
+import tasks
 import terminal
 import extra/term_ui as ui
 import ./app { App }
@@ -27,19 +28,45 @@ claim never uses files except [files.read, PlanFile.save, write_export]
 const time_to_stop = 5s
 const save_interval = 250ms
 
-type State { app: App, file: PlanFile }
+// `save_due` is when an unsaved change has waited long enough, even if keys are still waiting.
+type State { app: App, file: PlanFile, save_due: MonotonicTime }
 type Failure { message: LogLine }
 
 // Editing goes on after a save fails, and it's tried again.
+fn try_to_save(options: Options, edit state: State) {
+  claim if PlanFile.save failed _ { state.app.save_trouble is not none }
+
+  state.app.save_trouble = none
+  state.file.save(options.file.path(), state.app.sheet.plan) catch e {
+    state.app.save_trouble = "Not saved: {e}"
+  }
+
+  state.save_due = Clock.monotonic() + save_interval
+}
+
 fn autosave(options: Options, edit state: State) {
   claim if PlanFile.save failed _ { state.app.save_trouble is not none }
 
   if state.file.is_behind(state.app.sheet.plan) and ui.every("save", save_interval) {
-    state.app.save_trouble = none
-    state.file.save(options.file.path(), state.app.sheet.plan) catch e {
-      state.app.save_trouble = "Not saved: {e}"
-    }
+    try_to_save(options, edit state)
   }
+}
+
+// The event loop handles all the keys that have arrived before it looks at a signal or a timer,
+// which can take minutes. So this looks before each key. It returns true to drop the key.
+fn before_key(options: Options, edit state: State) -> Bool {
+  if not tasks.yield_now() {
+    ui.quit()
+    return true
+  }
+
+  if not state.file.is_behind(state.app.sheet.plan) {
+    state.save_due = Clock.monotonic() + save_interval
+  } else if Clock.monotonic() >= state.save_due {
+    try_to_save(options, edit state)
+  }
+
+  false
 }
 
 // Whether a save to `out` would land on the walk's file, which may not have been created yet.
@@ -82,6 +109,7 @@ fn run_on_screen(options: Options, edit state: State) -> ui.Ending {
   screen_options = ui.Options { uses_mouse: false, uses_alt: false }
   (ending, received) = terminal.full_screen(time_to_stop, screen => with ScreenIo = screen.io() {
     ui.run(edit state, screen_options, (edit draft, edit provider) => with ui.View = edit provider {
+      ui.intercept_keys(_ => before_key(options, edit draft))
       view.show(edit draft.app)
       write_export(options, edit draft.app)
       autosave(options, edit draft)
@@ -114,7 +142,7 @@ fn run(options: Options) -> ui.Ending {
     fail Failure { message: "can't read {options.file}: {e}" }
   }
 
-  var state = State { app: App.new(plan), file }
+  var state = State { app: App.new(plan), file, save_due: Clock.monotonic() }
   if file.is_new() {
     state.app.inform("This is a sample. Press Tab to enter your own robot.")
   }

@@ -53,7 +53,10 @@ pub fn PlanFile.save(edit self, path: Path, plan: Plan) {
   bytes = file_bytes(plan)
   io.update(path, wait: 1s, contents => {
     found = contents.map(held => copy held)
-    if found is not none and found != @seen and found != @written { fail ChangedElsewhere {} }
+
+    // A key that panics takes `self` back to before that key, so it may have forgotten this save.
+    is_ours = found == @seen or found == @written or found == bytes
+    if found is not none and not is_ours { fail ChangedElsewhere {} }
     (@seen, @written) = (found, bytes)
     copy bytes
   })
