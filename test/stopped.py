@@ -23,11 +23,15 @@ class Program:
 
     def __init__(self):
         self.output = b""
-        self.pid, self.terminal = pty.fork()
+        self.terminal, other_end = pty.openpty()
+        self.name = os.ttyname(other_end)
+        self.pid = os.fork()
         if self.pid == 0:
+            os.login_tty(other_end)
             fcntl.ioctl(0, termios.TIOCSWINSZ, struct.pack("HHHH", 24, 80, 0, 0))
             os.execv(os.environ["PROGRAM"], ["gait", "walk.json"])
 
+        os.close(other_end)
         self.wait_for_time(200)
         self.send(LEFT)
 
@@ -59,6 +63,12 @@ class Program:
         end = time.monotonic() + seconds
         while time.monotonic() < end:
             self.read(0.01)
+
+    def set_flow(self, action):
+        """Stops or restarts the terminal's taking of output."""
+        other_end = os.open(self.name, os.O_RDWR | os.O_NOCTTY)
+        termios.tcflow(other_end, action)
+        os.close(other_end)
 
     def stop(self, how):
         """`how` is a signal, or "close" for the terminal."""
@@ -147,3 +157,21 @@ for rows in [24, 1000]:
     assert "can't save your work, so it's printed above" in text, (rows, text[-200:])
     printed, _ = json.JSONDecoder().raw_decode(text[text.index('{"robot"') :])
     assert len(printed["rows"]) == rows and printed["rows"][0]["ms"] >= program.shown_time()
+
+# A terminal that has stopped taking output doesn't hold up the last save, and is still put back.
+for keys in [b"", b"]"]:
+    program = start(4)
+    program.send(b"777\r")
+    program.wait_for_time(777)
+    program.set_flow(termios.TCOOFF)
+    program.send(keys)
+    program.watch(0.02)
+    os.kill(program.pid, signal.SIGTERM)
+    program.watch(2)
+    assert saved_plan()["rows"][0]["ms"] >= 777, keys
+
+    program.set_flow(termios.TCOON)
+    while program.read():
+        pass
+    program.stop("close")
+    assert b"\x1b[?2004l" in program.output and b"\x1b[?1049l" in program.output
