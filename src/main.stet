@@ -10,6 +10,7 @@ import tasks
 import terminal
 import extra/term_ui as ui
 import ./app { App }
+import ./held_output { Held, Holding }
 import ./storage { PlanFile }
 import ./view
 
@@ -104,16 +105,27 @@ fn write_export(options: Options, edit app: App) {
   app.report_export(out.display())
 }
 
+fn run_view(options: Options, edit state: State) -> ui.Ending {
+  screen_options = ui.Options { uses_mouse: false, uses_alt: false }
+  ui.run(edit state, screen_options, (edit draft, edit provider) => with ui.View = edit provider {
+    ui.intercept_keys(_ => before_key(options, edit draft))
+    view.show(edit draft.app)
+    write_export(options, edit draft.app)
+    autosave(options, edit draft)
+  })
+}
+
 // Takes over the terminal, runs the view until it ends, and then puts the terminal back.
 fn run_on_screen(options: Options, edit state: State) -> ui.Ending {
-  screen_options = ui.Options { uses_mouse: false, uses_alt: false }
   (ending, received) = terminal.full_screen(time_to_stop, screen => with ScreenIo = screen.io() {
-    ui.run(edit state, screen_options, (edit draft, edit provider) => with ui.View = edit provider {
-      ui.intercept_keys(_ => before_key(options, edit draft))
-      view.show(edit draft.app)
-      write_export(options, edit draft.app)
-      autosave(options, edit draft)
-    })
+    with Held = held_output.Output {} {
+      loop_ending = with ScreenIo = Holding {} { run_view(options, edit state) }
+
+      // Putting a stalled terminal back can take all the time that a signal leaves.
+      as_cleanup(() => try_to_save(options, edit state))
+      held_output.flush()
+      loop_ending
+    }
   })
 
   // If a signal stopped the program, it exits by that signal once main has returned.

@@ -159,7 +159,7 @@ for rows in [24, 1000]:
     assert len(printed["rows"]) == rows and printed["rows"][0]["ms"] >= program.shown_time()
 
 # A terminal that has stopped taking output doesn't hold up the last save, and is still put back.
-for keys in [b"", b"]"]:
+for keys in [b"", b"]", b"q", b"\x03"]:
     program = start(4)
     program.send(b"777\r")
     program.wait_for_time(777)
