@@ -66,6 +66,19 @@ test "a change to the robot alone is saved within a moment too" with scenarios {
   })
 }
 
+test "a change is saved before Ctrl-Z stops the program, and its timers with it" with scenarios {
+  on_machine(() => {
+    program = start()
+    program.type_text("-33\r")
+    wait(10ms)
+    expect screen(program).contains("-33")
+    program.type_text("\x1a")
+    wait(100ms)
+    program.signal(:kill)
+    expect saved_angle() == -33
+  })
+}
+
 test "the last change is saved however the program is stopped" with scenarios {
   on_machine(() => {
     program = start()
