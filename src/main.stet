@@ -9,6 +9,7 @@ import screen_io { ScreenIo }
 import tasks
 import terminal
 import extra/term_ui as ui
+import extra/tui
 import ./app { App }
 import ./held_output { Held, Holding }
 import ./storage { PlanFile }
@@ -55,15 +56,17 @@ fn autosave(options: Options, edit state: State) {
 
 // The event loop handles all the keys that have arrived before it looks at a signal or a timer,
 // which can take minutes. So this looks before each key. It returns true to drop the key.
-fn before_key(options: Options, edit state: State) -> Bool {
+fn before_key(options: Options, edit state: State, event: tui.Event) -> Bool {
   if not tasks.yield_now() {
     ui.quit()
     return true
   }
 
+  // No timer runs while the program is suspended.
+  is_suspending = event is :key(:char('z'), :ctrl)
   if not state.file.is_behind(state.app.sheet.plan) {
     state.save_due = Clock.monotonic() + save_interval
-  } else if Clock.monotonic() >= state.save_due {
+  } else if is_suspending or Clock.monotonic() >= state.save_due {
     try_to_save(options, edit state)
   }
 
@@ -108,7 +111,7 @@ fn write_export(options: Options, edit app: App) {
 fn run_view(options: Options, edit state: State) -> ui.Ending {
   screen_options = ui.Options { uses_mouse: false, uses_alt: false }
   ui.run(edit state, screen_options, (edit draft, edit provider) => with ui.View = edit provider {
-    ui.intercept_keys(_ => before_key(options, edit draft))
+    ui.intercept_keys(event => before_key(options, edit draft, event))
     view.show(edit draft.app)
     write_export(options, edit draft.app)
     autosave(options, edit draft)
