@@ -509,3 +509,38 @@ test "a sag that takes a lift past its limit stops the export, which says so" wi
     expect lifts(export_after(program, "]")[2]).starts_with("1500 1500 1456 ")
   })
 }
+
+fn holds_a_walk(name: Str) -> Text {
+  "Not exported: {name} holds a walk. Choose another file with --out."
+}
+
+test "an export doesn't replace another walk" with scenarios {
+  on_machine(() => {
+    other = start("other.json")
+    other.type_text("-33\r")
+    expect finish(other) == 0
+    before = read_file("other.json")
+
+    press(start("walk.json --out other.json"), "e", holds_a_walk("other.json"))
+    expect before is not none and read_file("other.json") == before
+  })
+}
+
+test "an export doesn't replace a walk from before sag through a link" with scenarios {
+  on_machine(() => {
+    write_file("old.json", saved_before_sag)
+    make_link("motors.csv", "old.json")
+    press(start(), "e", holds_a_walk("motors.csv"))
+    expect read_file("old.json")?.bytes == saved_before_sag
+  })
+}
+
+test "an export replaces an earlier one, or a file that isn't a walk" with scenarios {
+  on_machine(() => {
+    program = start()
+    earlier = export_after(program, "")
+    if each(false, true) { write_file("motors.csv", each("", "\{\}")) }
+    later = export_after(program, "]")
+    expect later[0].starts_with("200,1389,") and later[1..] == earlier[1..]
+  })
+}
