@@ -12,6 +12,7 @@ import extra/term_ui as ui
 import extra/tui
 import ./app { App }
 import ./held_output { Held, Holding }
+import ./plan { Plan }
 import ./storage { PlanFile }
 import ./view
 
@@ -90,6 +91,12 @@ fn write_export(options: Options, edit app: App) {
   }
 
   claim before App.report_export(_, _) { io.save returned _ }
+
+  // A file is replaced only if it has been read, and what it holds doesn't open as a walk.
+  claim before io.save(target, _, _) {
+    (last io.stat(target) returned found and found?.kind != :file)
+      or (last io.read(target, _) returned held and json.decode_saved<Plan>(held) fails)
+  }
 
   csv = app.take_export() else return
   out: Path = if options.out is some(file) { file.path() } else { "motors.csv" }

@@ -544,3 +544,35 @@ test "an export replaces an earlier one, or a file that isn't a walk" with scena
     expect later[0].starts_with("200,1389,") and later[1..] == earlier[1..]
   })
 }
+
+test "an export is refused just when its file would open as a walk" (plan: Plan) with scenarios {
+  on_machine(() => {
+    walk = json.encode(Plan { ..plan, rows: plan.rows.first_items(2) })
+    text = each(
+      walk,
+      "\u{feff} " + json.pretty(walk).replace("\n", "\r\n"),
+      Text(walk.first_bytes(walk.size - 1)),
+      walk.replace(`"rows"`, `"steps"`),
+    )
+    name = lead_to("motors.csv", "kept", each(0, 2))
+    write_file(name, text)
+    opens = not run_command("motors.csv").stderr.contains("can't read")
+
+    press(start(), "e", if opens { holds_a_walk("motors.csv") } else { "Exported 4 rows" })
+    expect (read_file(name) == text) == opens
+  })
+}
+
+test "whatever fails, an export doesn't replace another walk" with scenarios {
+  on_machine(() => {
+    write_file("motors.csv", saved_before_sag)
+    simulate(() => {
+      program = start_command("walk.json", has_terminal: true)
+      wait(1s)
+      program.type_text("eq")
+      _ = program.wait_for_exit(1m)
+    })
+
+    expect read_file("motors.csv")?.bytes == saved_before_sag
+  })
+}
