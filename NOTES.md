@@ -29,6 +29,7 @@
 14. Sag changes nothing in an export but the lifts of legs that are on the ground. With every sag at
     0, each position is that of the angle in the table.
 15. A file that I saved before still opens, with the same robot and walk.
+16. An export never replaces a file that holds a walk.
 
 ## Other rules
 - A leg has three joints: a hip that swings it sideways, a lift that raises the thigh, and a knee.
@@ -60,6 +61,8 @@
 - A position is the nearest step within the limits. If they're so close that no step is between
   them, the export is refused.
 - An export never replaces the walk's own file, even through a link or before it's first saved.
+- A file holds a walk if the program would open it as one, whatever its name. A damaged one doesn't.
+  One that can't be read might, so the export is refused with that error.
 - Moving on from a cell enters what was typed there. Ctrl-C and signals drop it.
 - While something is typed, the line of keys offers just Enter, Esc and Backspace.
 - What's pasted is typed into the cell, without the blanks around it. None of it is a command.

@@ -107,6 +107,10 @@ fn write_export(options: Options, edit app: App) {
       )
     }
 
+    if storage.holds_walk(out) {
+      return app.warn("Not exported: {out.display()} holds a walk. Choose another file with --out.")
+    }
+
     io.save(out, csv)
   } catch e {
     return app.warn("Not exported: {e}")

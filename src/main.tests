@@ -569,7 +569,7 @@ test "whatever fails, an export doesn't replace another walk" with scenarios {
     simulate(() => {
       program = start_command("walk.json", has_terminal: true)
       wait(1s)
-      program.type_text("eq")
+      program.type_text("]eq")
       _ = program.wait_for_exit(1m)
     })
 
