@@ -576,3 +576,53 @@ test "whatever fails, an export doesn't replace another walk" with scenarios {
     expect read_file("motors.csv")?.bytes == saved_before_sag
   })
 }
+
+// Types the keys, exports, and returns the line above the line of keys.
+fn message_after(program: HostProcess, keys: Str) -> Text {
+  _ = export_after(program, keys)
+  screen(program).lines()[22].trim()
+}
+
+fn make_walk(row_time: Int) -> Text { "g\x1b[A{row_time}\r\r" }
+
+test "an export says when sag makes the lifts of a walk that's made too fast" with scenarios {
+  on_machine(() => {
+    (sag, row_time, ending) = each(
+      (10, 100, ", but with sag LF lift needs 104 ms in row 1."),
+      (4, 1, ", but with sag LF lift needs 84 ms in row 1."),
+      (4, 83, ", but with sag LF lift needs 84 ms in row 1."),
+      (4, 84, "."),
+      (0, 1, "."),
+    )
+    program = start()
+    expect message_after(program, to_sag + "{sag}\ra" + make_walk(row_time))
+      == "Exported 8 rows to motors.csv{ending}"
+    expect screen(program).contains("8 rows in {8 * max(row_time, 74)} ms  no trouble")
+    if sag == 4 {
+      expect lifts(export_after(program, "")[1]) == "1733 1456 1733 1456 1733 1456"
+    }
+  })
+}
+
+const hurry_row_4 = "\x1b[A\x1b[H90\r"
+
+test "an export names the lift that needs the longest, on the way to row 1 too" with scenarios {
+  on_machine(() => {
+    program = start()
+    done = "Exported 4 rows to motors.csv"
+    expect message_after(program, hurry_row_4 + to_sag + "5\r") == "{done}."
+    expect message_after(program, "6\r") == "{done}, but with sag LF lift needs 94 ms in row 4."
+    expect message_after(program, "\x1b[C".repeat(4) + "8\r")
+      == "{done}, but with sag RM lift needs 97 ms in row 4."
+    expect screen(program).contains("no trouble")
+  })
+}
+
+test "an export tells of both trouble and sag, on one line" with scenarios {
+  on_machine(() => {
+    program = start()
+    expect message_after(program, hurry_row_4 + to_sag + "6\r" + "\x1b[A".repeat(11) + "58\t")
+      == "Exported motors.csv with trouble; with sag LF lift needs 94 ms in row 4."
+    expect screen(program).count("thin") == 2 and not screen(program).contains("fast")
+  })
+}
