@@ -227,6 +227,9 @@ pub fn App.report_export(edit self, file_name: Str) {
       notice.text.ends_with(" to " + file_name + ".")
     }
 
+  // No motor is sent faster than it can go without a warning.
+  claim export.keeps_to_top_speeds(@sheet.plan) or @notice?.is_warning == true
+
   done = "Exported {@sheet.plan.rows.size.with_noun("row", "rows")} to {file_name}"
   if @sheet.reviews.any(row => row.has_trouble()) {
     @warn("{done}, but this walk still has trouble.")

@@ -3,7 +3,7 @@ part proofs/export
 
 import csv
 import system
-import ./motion { stance_during }
+import ./motion { next_row, stance_during }
 import ./plan { Plan }
 import ./robot { Joint, Leg, Motor }
 
@@ -62,6 +62,18 @@ spec fn can_be_sent(plan: Plan, at: Int, leg: Int, joint: Int) -> Bool {
   motor = plan.robot.limbs[leg].motors[joint]
   has_position(motor, sent_angle(plan, at, leg, joint))
     and motor.low <= plan.rows[at].angles[leg][joint] <= motor.high
+}
+
+// At its top speed, the motor gets from this row's sent angle to the next row's in this time.
+spec fn gets_there(plan: Plan, at: Int, leg: Int, joint: Int, ms: Int) -> Bool {
+  turn = sent_angle(plan, next_row(plan, at), leg, joint) - sent_angle(plan, at, leg, joint)
+  turn.abs() * 1000 <= plan.robot.limbs[leg].motors[joint].top_speed * ms
+}
+
+pub spec fn keeps_to_top_speeds(plan: Plan) -> Bool {
+  every at in 0..plan.rows.size, leg in 0..6, joint in 0..3 {
+    gets_there(plan, at, leg, joint, plan.rows[at].ms)
+  }
 }
 
 // The first joint that has no position, and the angle that its motor would have been sent to.
