@@ -30,6 +30,7 @@
     0, each position is that of the angle in the table.
 15. A file that I saved before still opens, with the same robot and walk.
 16. An export never replaces a file that holds a walk.
+17. An export whose angles are too fast for any joint comes with a warning.
 
 ## Other rules
 - A leg has three joints: a hip that swings it sideways, a lift that raises the thigh, and a knee.
@@ -83,6 +84,10 @@
   angle, before that's turned into a position and rounded.
 - The table has the angles of the robot once it has sagged. So its flags, the view from above and a
   walk that's made take no account of sag, and `fast` goes by the table's angles too.
+- An export warns of a lift that isn't `fast` in a row, but would be at the angles that are sent,
+  before rounding. If the walk has trouble too, the message leaves out the count of rows, so that with
+  motors.csv it fits 80 columns: "Exported motors.csv with trouble; with sag LF lift needs 94 ms in
+  row 4."
 - A grounded lift has to be within its limits both as it's in the table and with its sag taken off.
   So sag can stop the export of a walk that has "no trouble", and never lets through one that's
   flagged `limit`. The cursor goes to that lift, and the last export is left as it was.

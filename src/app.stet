@@ -8,6 +8,7 @@ import ./gait { Gait }
 import ./maker
 import ./measures { Measure }
 import ./motion { Percent }
+import ./overrun
 import ./plan { LegCopy, Plan, is_copied, is_same_but_for, max_ms }
 import ./review { is_any_flagged, is_clear }
 import ./robot { Joint, Leg }
@@ -219,22 +220,34 @@ pub fn App.take_export(edit self) -> Text? {
 }
 
 pub fn App.report_export(edit self, file_name: Str) {
-  claim @notice is some(notice)
-    and notice.is_warning == (any found in @sheet.reviews { not is_clear(found) })
-    and if notice.is_warning {
-      notice.text.ends_with(", but this walk still has trouble.")
-    } else {
-      notice.text.ends_with(" to " + file_name + ".")
-    }
+  claim @notice is some(notice) and match overrun.worst(@sheet) {
+    some(found) => notice.is_warning and notice.text.ends_with(found.words())
+    none => notice.is_warning == (any found in @sheet.reviews { not is_clear(found) })
+      and if notice.is_warning {
+        notice.text.ends_with(", but this walk still has trouble.")
+      } else {
+        notice.text.ends_with(" to " + file_name + ".")
+      }
+  }
+
+  claim if any found in @sheet.reviews { not is_clear(found) } {
+    @notice is some(notice) and notice.text.contains("trouble")
+  }
 
   // No motor is sent faster than it can go without a warning.
-  claim export.keeps_to_top_speeds(@sheet.plan) or @notice?.is_warning == true
+  claim overrun.keeps_to_top_speeds(@sheet.plan) or @notice?.is_warning == true
 
   done = "Exported {@sheet.plan.rows.size.with_noun("row", "rows")} to {file_name}"
-  if @sheet.reviews.any(row => row.has_trouble()) {
-    @warn("{done}, but this walk still has trouble.")
-  } else {
-    @inform("{done}.")
+  has_trouble = @sheet.reviews.any(row => row.has_trouble())
+  match overrun.worst(@sheet) {
+    // This leaves out the count of rows, to fit 80 columns.
+    some(found) if has_trouble => @warn("Exported {file_name} with trouble; {found.words()}")
+    some(found) => @warn("{done}, but {found.words()}")
+    none if has_trouble => @warn("{done}, but this walk still has trouble.")
+    none => {
+      proof overrun.none_is_missed(@sheet.value)
+      @inform("{done}.")
+    }
   }
 }
 

@@ -171,3 +171,16 @@ test "an export's message goes by the angles in the file" (
   expect text.contains("sag") == (longest > 0) and text.ends_with(words)
   expect text.contains("trouble") == has_trouble and is_warning == (has_trouble or longest > 0)
 }
+
+test "a message of both trouble and sag fits 80 columns, with any time and a row up to 99999" {
+  var plan = Plan.sample()
+  for edit row in plan.rows { row.ms = 100_000 }
+  (plan.robot.limbs[0].lift_sag, plan.robot.limbs[0].motors[1].top_speed) = (30, 1)
+  plan.rows[3].angles[0][1] = 75
+  plan.robot.slip_tolerance = 0
+  var app = App.new(plan)
+  app.report_export("motors.csv")
+  text = app.notice?.text else panic("there's always a message")
+  expect text.contains("trouble") and text.ends_with("LF lift needs 106000 ms in row 4.")
+  expect text.replace("row 4", "row 99999").size <= 80
+}

@@ -3,9 +3,9 @@ part proofs/export
 
 import csv
 import system
-import ./motion { next_row, stance_during }
+import ./motion { stance_during }
 import ./plan { Plan }
-import ./robot { Joint, Leg, Motor }
+import ./robot { Joint, Leg, Motor, per_joint, per_leg }
 
 // Where the motor would be at this angle if it could stop between steps, in 90ths of a step.
 spec fn exact(motor: Motor, angle: Int) -> Int { motor.zero * 90 + angle * motor.quarter_turn }
@@ -52,9 +52,20 @@ pub fn position(motor: Motor, angle: Int) -> Int? {
 
 // The angle that a motor is sent to. It's the table's, less the sag for the lift of a leg that's on
 // the ground in that row.
-spec fn sent_angle(plan: Plan, at: Int, leg: Int, joint: Int) -> Int {
+pub spec fn sent_angle(plan: Plan, at: Int, leg: Int, joint: Int) -> Int {
   is_loaded = joint == Int(Joint.lift) and stance_during(plan, at, 0).legs[leg].is_grounded
   plan.rows[at].angles[leg][joint] - if is_loaded { plan.robot.limbs[leg].lift_sag } else { 0 }
+}
+
+pub fn sent_angles(plan: Plan, at: Size) -> [[Int; 3]; 6] {
+  require at < plan.rows.size
+  claim every leg in 0..6, joint in 0..3 { result[leg][joint] == sent_angle(plan, at, leg, joint) }
+
+  stance = stance_during(plan, at, 0)
+  per_leg(leg => per_joint(joint => {
+    is_loaded = Joint.all[joint] is :lift and stance.legs[leg].is_grounded
+    plan.rows[at].angles[leg][joint] - if is_loaded { plan.robot.limbs[leg].lift_sag } else { 0 }
+  }))
 }
 
 // The motor can be sent there, and the joint is still within its limits once it has sagged.
@@ -62,18 +73,6 @@ spec fn can_be_sent(plan: Plan, at: Int, leg: Int, joint: Int) -> Bool {
   motor = plan.robot.limbs[leg].motors[joint]
   has_position(motor, sent_angle(plan, at, leg, joint))
     and motor.low <= plan.rows[at].angles[leg][joint] <= motor.high
-}
-
-// At its top speed, the motor gets from this row's sent angle to the next row's in this time.
-spec fn gets_there(plan: Plan, at: Int, leg: Int, joint: Int, ms: Int) -> Bool {
-  turn = sent_angle(plan, next_row(plan, at), leg, joint) - sent_angle(plan, at, leg, joint)
-  turn.abs() * 1000 <= plan.robot.limbs[leg].motors[joint].top_speed * ms
-}
-
-pub spec fn keeps_to_top_speeds(plan: Plan) -> Bool {
-  every at in 0..plan.rows.size, leg in 0..6, joint in 0..3 {
-    gets_there(plan, at, leg, joint, plan.rows[at].ms)
-  }
 }
 
 // The first joint that has no position, and the angle that its motor would have been sent to.
@@ -126,13 +125,11 @@ fn row_positions(plan: Plan, at: Size) -> Positions {
   claim if fails refusal { refusal.row == at and is_justified(refusal, plan) }
   claim if succeeds { is_faithful_row(plan, at, result) }
 
-  stance = stance_during(plan, at, 0)
+  sent = sent_angles(plan, at)
   var found = [[0; 3]; 6]
   for leg, limb in plan.robot.limbs {
-    sag = if stance.legs[leg].is_grounded { limb.lift_sag } else { 0 }
     for joint, motor in limb.motors {
-      wanted = plan.rows[at].angles[leg][joint]
-      angle = if Joint.all[joint] is :lift { wanted - sag } else { wanted }
+      (wanted, angle) = (plan.rows[at].angles[leg][joint], sent[leg][joint])
       refusal = Refusal { row: at, leg: Leg.all[leg], joint: Joint.all[joint], angle }
       if not motor.allows(wanted) { fail refusal }
       found[leg][joint] = position(motor, angle) else fail refusal
