@@ -999,3 +999,11 @@ test "sag changes nothing on the walk's screen, or in a walk that's made" (sags:
   keys = each("", "t...", "g\r")
   expect screen_after(keys, sagging, (125, 40)) == screen_after(keys, plan, (125, 40))
 }
+
+const ctrl_h = "\x08"
+
+test "Ctrl-H erases in a cell and in the form, and with nothing typed changes no cell" {
+  expect plan_after("1{ctrl_h}2\r").rows[0].angle(:left_front, :hip) == 2
+  expect answers(screen_after("g{down}9{ctrl_h}40\r")) == "‹ tripod › 40 0 0 20 80 100"
+  expect plan_after(each("", "\t") + ctrl_h + "\r") == Plan.sample()
+}
