@@ -1007,3 +1007,13 @@ test "Ctrl-H erases in a cell and in the form, and with nothing typed changes no
   expect answers(screen_after("g{down}9{ctrl_h}40\r")) == "‹ tripod › 40 0 0 20 80 100"
   expect plan_after(each("", "\t") + ctrl_h + "\r") == Plan.sample()
 }
+
+test "among any keys, it makes no difference which code is sent for Backspace" (choices: List<u8>) {
+  keys =
+    choices.first_items(8).map(choice => all_keys[choice % all_keys.size] + "12".repeat(choice % 2))
+  start = each("", "\t", "g{down}")
+  var by_ctrl_h = App.new(Plan.sample()), by_delete = copy by_ctrl_h
+  _ = frame_after(edit by_ctrl_h, start + keys.join(ctrl_h))
+  _ = frame_after(edit by_delete, start + keys.join(backspace))
+  expect by_ctrl_h == by_delete
+}
