@@ -54,16 +54,25 @@ pub fn show(edit app: App) {
 // `meaning` is given a key, and whether anything is typed.
 fn handle_input(edit app: App, meaning: fn(Key, Bool) -> Command?) {
   ui.on_event(event => {
-    match event {
-      :key(key, :plain) => app.run(meaning(key, not app.typed.is_empty()) else return false)
+    if event is :paste(text) {
       // A cell that's copied from a spreadsheet comes with the end of its line.
-      :paste(text) => for char in text.trim().chars { app.run(:type_char(char)) }
-      else => return false
+      for char in text.trim().chars { app.run(:type_char(char)) }
+    } else {
+      key = key_of(event) else return false
+      app.run(meaning(key, not app.typed.is_empty()) else return false)
     }
 
     if app.is_done { ui.quit() }
     true
   })
+}
+
+fn key_of(event: tui.Event) -> Key? {
+  match event {
+    :key(key, :plain) => key
+    :key(:char('h'), :ctrl) => :backspace  // as some terminals send it
+    else => none
+  }
 }
 
 fn command_for(key: Key, is_typing: Bool) -> Command? {
