@@ -626,3 +626,18 @@ test "an export tells of both trouble and sag, on one line" with scenarios {
     expect screen(program).count("thin") == 2 and not screen(program).contains("fast")
   })
 }
+
+test "a number with a byte that isn't UTF-8 is refused, and the next is taken" with scenarios {
+  on_machine(() => {
+    program = start()
+    runs: List<List<u8>> = [[0x96, 0x32, 0x30], [0x32, 0xbd], [0x31, 0xe9, 0x32], [0x32, 0xe9]]
+    for run in runs {
+      program.type_bytes(run)
+      press(program, "\r", "Can't read ")
+      press(program, "u", "There's nothing to undo.")
+      expect screen(program).contains("1 200│ -11")
+    }
+
+    press(program, "20\r", "1 200│  20")
+  })
+}
