@@ -1017,3 +1017,50 @@ test "among any keys, it makes no difference which code is sent for Backspace" (
   _ = frame_after(edit by_delete, start + keys.join(backspace))
   expect by_ctrl_h == by_delete
 }
+
+// Sends the bytes as they are, followed by a pause.
+fn type_bytes(edit app: App, bytes: [u8]) {
+  var session = ui.Session.new((80, 24)), parser = tui.InputParser.new(4096)
+  parser.push(bytes)
+  parser.flush()
+  while parser.next_without_alt() is some(event) { session.send_event(event) }
+  _ = session.render((edit provider) => with ui.View = edit provider { show(edit app) })
+}
+
+test "in any cell or the form, bytes that aren't UTF-8 are typed, and the number is refused" (
+  cell: Cell,
+  first: u8,
+  later: List<u8>,
+) {
+  // The first is never ASCII, and those after it are digits now and then.
+  noise = [first | 0x80]
+    + later.first_items(4).map(byte => if byte < 40 { '0' + byte % 10 } else { byte | 0x80 })
+  if noise.utf8() is not none { return }
+
+  var app = app_at(cell)
+  if each(false, true) { _ = frame_after(edit app, "g" + down) }
+  var expected = copy app
+  (before, after) = each(("", "20"), ("2", ""), ("1", "2"), ("", "d"))
+  (opening, closing) = each(("", ""), ("\x1b[200~", "\x1b[201~"))
+  type_bytes(edit app, concat([before, opening, noise, closing, after]))
+  expect app.typed.contains("\u{fffd}")
+  expect app.typed.starts_with(before) and app.typed.ends_with(after)
+
+  _ = frame_after(edit app, "\r")
+  expected.warn(app.notice?.text else panic("it wasn't refused"))
+  expect app == expected
+}
+
+test "a byte that isn't UTF-8 can be erased, and a dialog keeps it from the table" {
+  var app = App.new(Plan.sample())
+  type_bytes(edit app, concat([each("c", "?"), [0xbd], escape]))
+  expect app == App.new(Plan.sample())
+
+  type_bytes(edit app, concat(["2", [0xbd], backspace, "\r"]))
+  expect app.sheet.plan.rows[0].angle(:left_front, :hip) == 2
+}
+
+test "a terminal's report, or a key that has no job, isn't typed" {
+  expect plan_after("1" + each("\x1b[?62;c", "\x1b[99~", "\x1b[I", "\x1bOP") + "2\r")
+    == plan_after("12\r")
+}
