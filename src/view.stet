@@ -71,6 +71,8 @@ fn key_of(event: tui.Event) -> Key? {
   match event {
     :key(key, :plain) => key
     :key(:char('h'), :ctrl) => :backspace  // as some terminals send it
+    // A terminal that isn't set to UTF-8 has sent some character, but there's no telling which.
+    :unknown(bytes) if bytes.utf8() is none => :char('\u{fffd}')
     else => none
   }
 }
