@@ -1,9 +1,7 @@
 # Notes
 
 ## Open questions
-- What should happen when taking off the sag would put a grounded leg's lift below its lowest angle?
-  Exporting that would break rule 4. For now the export is refused, and says which leg and row, and
-  the angle. The other way is to export the lowest angle with a warning, and let that leg sink a bit.
+None.
 
 ## Rules that must always hold
 1. A pose is marked balanced only when the weight is inside the outline of the grounded feet.
@@ -66,6 +64,8 @@
   One that can't be read might, so the export is refused with that error.
 - Moving on from a cell enters what was typed there. Ctrl-C and signals drop it.
 - While something is typed, the line of keys offers just Enter, Esc and Backspace.
+- An arrow key that a stalled link splits after its first byte is read as Esc and two characters, of
+  which `[` is a nudge.
 - What's pasted is typed into the cell, without the blanks around it. None of it is a command.
 - When a number is refused, the cell keeps its value, what was typed is dropped, there's nothing new
   to undo, and the key that tried to enter it does nothing else. If it has a point, a comma or a
@@ -107,7 +107,7 @@
   earliest such row, and its first such leg in the table's order. For a limit, it adds the first such
   joint and the angle needed.
 - Once a walk is made, the form closes on its row 1. As with any edit, there's nothing new to undo if
-  the rows come out as they were.
+  the rows come out as they were. The walk that it replaced is gone once I quit.
 - The form opens on the pattern, and Up and Down go round. Every character but a nudge is typed
   there, so none is one of the table's commands, and Tab only enters what's typed. A number or a nudge
   for the pattern is refused. Left and Right change the pattern from any field.
