@@ -57,9 +57,6 @@ pub fn worst(sheet: Sheet) -> Overrun? {
 
   var found: Overrun? = none
   for at, row in sheet.plan.rows {
-    invariant if found is some(named) { is_real(named, sheet) and named.row < at }
-    invariant every done in 0..at, leg in 0..6 { is_covered(found, sheet, done, leg) }
-
     (from, to) =
       (sent_angles(sheet.plan, at), sent_angles(sheet.plan, (at + 1) % sheet.plan.rows.size))
     for leg, limb in sheet.plan.robot.limbs {

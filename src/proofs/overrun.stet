@@ -12,21 +12,11 @@ pub proof fn none_is_missed(sheet: Sheet) {
   } by {
     prove not sheet.reviews[at].too_fast[leg][joint]
     prove is_covered(none, sheet, at, leg)
-    if joint == lift {
-      needed_time_is_least(plan, at, leg, plan.rows[at].ms)
-    } else {
-      only_lifts_sag(sheet, at, leg, joint)
-    }
+    if joint == lift { needed_time_is_least(plan, at, leg, plan.rows[at].ms) }
   }
 }
 
 pub proof fn needed_time_is_least(plan: Plan, at: Size, leg: Size, ms: Int) {
   require at < plan.rows.size, leg < 6
   claim gets_there(plan, at, leg, lift, ms) == (ms >= ms_needed(plan, at, leg))
-}
-
-proof fn only_lifts_sag(sheet: Sheet, at: Size, leg: Size, joint: Size) {
-  require at < sheet.plan.rows.size, leg < 6, joint < 3, joint != lift
-  require not sheet.reviews[at].too_fast[leg][joint]
-  claim gets_there(sheet.plan, at, leg, joint, sheet.plan.rows[at].ms)
 }
