@@ -167,8 +167,10 @@ for keys in [b"", b"]", b"q", b"\x03"]:
     program.send(keys)
     program.watch(0.02)
     os.kill(program.pid, signal.SIGTERM)
-    program.watch(2)
-    assert saved_plan()["rows"][0]["ms"] >= 777, keys
+    deadline = time.monotonic() + 2
+    while saved_plan()["rows"][0]["ms"] < 777:
+        assert time.monotonic() < deadline, keys
+        program.watch(0.02)
 
     program.set_flow(termios.TCOON)
     while program.read():
