@@ -56,6 +56,20 @@ test "a change is saved within a moment, and is there the next time" with scenar
   })
 }
 
+test "changes are saved together, a quarter of a second after the first" with scenarios {
+  on_machine(() => {
+    program = start()
+    wait(1s)
+    program.type_text("-31\r")
+    wait(200ms)
+    program.type_text("-32\r")
+    wait(40ms)
+    expect saved_angle() is none
+    wait(30ms)
+    expect saved_angle() == -32
+  })
+}
+
 test "a change to the robot alone is saved within a moment too" with scenarios {
   on_machine(() => {
     first = start()
@@ -108,6 +122,23 @@ test "two copies on one file don't overwrite each other, and the loser is told" 
     expect screen(loser).contains("Not saved: another program has changed the file")
     expect finish(winner) == 0 and finish(loser) == 1 and saved_angle() == kept
     expect loser.terminal_output().contains(if kept == -31 { "[[-32," } else { "[[-31," })
+  })
+}
+
+test "the walk is saved again once another program's file is moved away" with scenarios {
+  on_machine(() => {
+    write_file("walk.json", json.encode(Plan.sample()))
+    program = start()
+    write_file("walk.json", "notes")
+    press(program, "-33\r", "Not saved: another program has changed the file")
+
+    with Fs = scenarios.SceneFs {} {
+      io.rename("walk.json", "notes.txt", durable: false) catch e { panic("{e}") }
+    }
+
+    wait(1s)
+    expect not screen(program).contains("Not saved")
+    expect saved_angle() == -33 and read_file("notes.txt") == "notes"
   })
 }
 
@@ -382,6 +413,27 @@ test "an export is refused just when both names lead to one file, new or not" wi
 
 test "an export that can't be written says so" with scenarios {
   on_machine(() => press(start("walk.json --out missing/legs.csv"), "e", "Not exported"))
+}
+
+test "an export onto a pipe that nothing reads, or a folder, is refused at once" with scenarios {
+  on_machine(() => {
+    with Fs = scenarios.SceneFs {}, FileControl = scenarios.SceneFileControl {} {
+      is_pipe = each(true, false)
+      if is_pipe {
+        file_details.make_pipe("out", 0o600)
+      } else {
+        io.make_folders("out", durable: false)
+      }
+
+      kind = io.stat("out")?.kind
+
+      program = start("walk.json --out out")
+      program.type_text("e")
+      wait(50ms)
+      expect screen(program).lines()[22].starts_with("Not exported: ")
+      expect finish(program) == 0 and kind is not none and io.stat("out")?.kind == kind
+    }
+  })
 }
 
 test "a walk that's made is exported and saved like any other" with scenarios {

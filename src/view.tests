@@ -9,7 +9,10 @@ const up = "\x1b[A"
 const down = "\x1b[B"
 const left_key = "\x1b[D"
 const right = "\x1b[C"
+const home = "\x1b[H"
 const end = "\x1b[F"
+const page_up = "\x1b[5~"
+const page_down = "\x1b[6~"
 const backspace = "\x7f"
 const escape = "\x1b"
 
@@ -39,6 +42,28 @@ test "the table shows each row's angles, grounded feet and balance" {
 test "the arrows move the cursor, and go round from the first row to the last" {
   expect selected_after("") == "-11" and selected_after(down + down) == "14"
   expect selected_after(right + up) == "21"
+}
+
+test "PgDn and PgUp move by eight rows, and stop at the ends" {
+  var app = App.new(Plan.sample())
+  expect frame_after(edit app, "g" + left_key + "\r").text().starts_with("Walk  24 rows")
+  for row in [9, 17, 24, 24] {
+    expect frame_after(edit app, page_down).text().contains("╭ Row {row} ")
+  }
+
+  for row in [16, 8, 1, 1] {
+    expect frame_after(edit app, page_up).text().contains("╭ Row {row} ")
+  }
+}
+
+// The line above the line of keys.
+fn message_line(screen: Str) -> Text { screen.lines()[22].trim() }
+
+test "the line above the keys explains the selected cell" {
+  expect message_line(screen_after(right)) == "LF lift, from -60° to 75°. More raises the thigh."
+  expect message_line(screen_after(right + end))
+    == "RR knee, from -60° to 60°. More swings the shin outward."
+  expect message_line(screen_after(right + end + home)) == "Milliseconds from this row to the next."
 }
 
 test "a narrow screen turns to the legs that the cursor is on, and a wide one shows all six" {
@@ -208,6 +233,13 @@ test "typing shows in the cell, and the keys edit the table" {
   expect screen_after("ddur").contains("2 rows in 400 ms")
 }
 
+test "h leaves the cursor in a new row halfway to the next, where a half goes toward 0" {
+  var app = App.new(Plan.sample())
+  screen = frame_after(edit app, "h").text()
+  expect screen.contains("╭ Row 2 ") and screen.contains("  2 100│  -5    0    4│")
+  expect app.sheet.plan.rows.map(row => Int(row.ms)) == [100, 100, 200, 200, 200]
+}
+
 fn plan_after(keys: Str, plan: Plan = Plan.sample()) -> Plan {
   var app = App.new(plan)
   _ = frame_after(edit app, keys)
@@ -226,6 +258,27 @@ test "each answer in the copy dialog can be changed" {
   keys = "c" + up + right + down + right + right + down + right + down + right + "\r"
   expect plan_after(keys).rows.map(row => Int(row.angle(:right_rear, :hip))) == [0, -14, 0, 14]
   expect screen_after(keys).contains("Copied left middle to right rear.")
+}
+
+test "a copy to the same side isn't mirrored, and its delay goes round" {
+  opened = home + "c"
+  for answer in [
+    "From    ‹ left front",
+    "To      ‹ right front",
+    "‹ 2 of 4 rows",
+    "Mirror  ‹ yes",
+  ] {
+    expect screen_after(opened).contains(answer)
+  }
+
+  same_side = opened + left_key
+  expect screen_after(same_side).contains("To      ‹ left rear ›")
+  expect screen_after(same_side).contains("Mirror  ‹ no ›")
+
+  undelayed = same_side + down + right + right
+  expect screen_after(undelayed).contains("Delay   ‹ 0 of 4 rows ›")
+  expect plan_after(undelayed + "\r").rows.map(row => Int(row.angle(:left_rear, :hip)))
+    == [-11, 0, 14, 0]
 }
 
 test "the copy dialog keeps keys from the table, and Escape closes it" {
@@ -268,6 +321,28 @@ test "a value that one leg can't take is given to none" {
 
 test "rows can't be changed from the robot's screen" {
   expect plan_after("\t" + each("d", "n", "h", "c\r")) == Plan.sample()
+}
+
+test "a key for the other screen says so, and leaves nothing to undo" {
+  (keys, other) = if each(false, true) {
+    ("\t" + each("n", "h", "d", "c", "t"), "walk")
+  } else {
+    (Text("a"), "robot")
+  }
+
+  expect message_line(screen_after(keys))
+    == "That key is for the {other}'s screen. Press Tab to go there."
+  expect message_line(screen_after(keys + "u")) == "There's nothing to undo."
+}
+
+test "undo and redo go back to the screen and the cell where the change was made" {
+  var app = App.new(Plan.sample())
+  _ = frame_after(edit app, "\t" + down + "62\r")
+  for (keys, thigh) in [("\t" + down + down + "u", 55), (Text("\tr"), 62)] {
+    frame = frame_after(edit app, keys)
+    expect frame.text().starts_with("Robot") and ui.highlighted_text(frame).trim() == "{thigh}"
+    expect app.cursor.measure == :limb(:thigh_length) and app.cursor.leg == :left_front
+  }
 }
 
 test "a length with a point is refused, for one leg or for all" {
