@@ -1,7 +1,8 @@
 // The state of the interface, and what the user can do to it. It knows nothing about the terminal.
-part editing
+part dialogs, editing
 
 import ./copy_form { CopyForm }
+import ./direction { Direction }
 import ./entry { Refused }
 import ./export
 import ./gait { Gait }
@@ -32,8 +33,6 @@ pub data Cursor {
   leg: Leg = :left_front,
 }
 
-pub type Direction = up | down | left | right | page_up | page_down | first | last
-
 pub type Command =
   | type_char(Char)
   | erase
@@ -49,16 +48,15 @@ pub type Command =
   | repeat_row
   | split_row
   | remove_row
-  | start_copy
-  | copy_leg(LegCopy)
-  | open_form
-  | close_form
-  | make_walk
   | give_all_legs
   | undo
   | redo
   | export
-  | help
+  | open_help
+  | open_copy_form
+  | open_walk_form
+  | confirm_dialog
+  | close_dialog
   | quit
 
 pub type App {
@@ -66,12 +64,9 @@ pub type App {
   pub readonly cursor: Cursor = Cursor {},
   // A number that's being typed into the selected cell, or into the form if that's open.
   pub readonly typed: Text = "",
-  // What the copy dialog has so far, while it's open.
-  pub copying: CopyForm? = none,
-  // The form for making a walk, while it's open, and as it was last closed.
-  pub readonly form: WalkForm? = none,
-  last_form: WalkForm? = none,
-  pub is_helping: Bool = false,
+  pub readonly dialog: Dialog? = none,
+  // The walk form keeps its values from one opening to the next.
+  last_walk_form: WalkForm? = none,
   pub readonly is_playing: Bool = false,
   pub readonly is_done: Bool = false,
   // What the last command has to say.
@@ -92,7 +87,6 @@ pub type App {
 
 pub data Notice { text: Text, is_warning: Bool = false }
 
-const page_rows = 8
 const step_percent = 5
 
 pub fn App.new(take plan: Plan) -> App { App { sheet: Frozen.of(Sheet.new(plan)) } }
@@ -156,11 +150,6 @@ fn App.obey(edit self, command: Command) {
     :repeat_row => @repeat_row()
     :split_row => @split_row()
     :remove_row => @remove_row()
-    :start_copy => @start_copy()
-    :copy_leg(how) => @copy_leg(how)
-    :open_form => @open_form()
-    :close_form => @close_form()
-    :make_walk => if @form is some(form) { @make_walk(form.gait) }
     :give_all_legs => @give_all_legs()
     :undo => @undo()
     :redo => @redo()
@@ -171,14 +160,18 @@ fn App.obey(edit self, command: Command) {
         @exported is some(text) and export.is_export_of(text, old @sheet.plan)
       }
     }
-    :help => @is_helping = true
+    :open_help => @dialog = :help
+    :open_copy_form => @open_copy_form()
+    :open_walk_form => @open_walk_form()
+    :confirm_dialog => @confirm_dialog()
+    :close_dialog => @close_dialog()
     :quit => @is_done = true
   }
 }
 
 // The only screen that a command works on, so that it can't change what's out of sight.
 fn screen_of(command: Command) -> Screen? {
-  if command is :repeat_row | :split_row | :remove_row | :start_copy | :next_trouble {
+  if command is :repeat_row | :split_row | :remove_row | :open_copy_form | :next_trouble {
     return :walk
   }
 
@@ -272,35 +265,28 @@ fn App.go_to_next_trouble(edit self) {
   @cursor = Cursor { ..@cursor, row, percent }
 }
 
-fn App.open_form(edit self) {
-  robot = @sheet.plan.robot
-  @form = @last_form?.reopened(robot) else WalkForm { gait: Gait.new(robot) }
-}
-
-fn App.close_form(edit self) {
-  if @form.take() is some(form) { @last_form = form }
-}
-
 fn App.move(edit self, direction: Direction) {
-  if edit @form is some(form) {
-    form.selected = Field.all[moved_row(Int(form.selected), Field.all.size, direction)]
-    if direction is :left { form.turn_pattern(-1) }
-    if direction is :right { form.turn_pattern(1) }
-    return
+  match edit @dialog {
+    some(:copy_form(form)) => form.move(direction, @sheet.plan.rows.size)
+    some(:walk_form(form)) => form.move(direction)
+    some(:help) => {}
+    none => @move_cursor(direction)
   }
+}
 
+fn App.move_cursor(edit self, direction: Direction) {
   match @cursor.screen {
     :walk => {
       @cursor.percent = 0
-      @cursor.row = moved_row(@cursor.row, @sheet.plan.rows.size, direction)
+      @cursor.row = direction.row_from(@cursor.row, @sheet.plan.rows.size)
       all = columns()
       at = all.find(@cursor.column) else panic("every column is listed")
-      @cursor.column = all[moved_column(at, all.size, direction)]
+      @cursor.column = all[direction.column_from(at, all.size)]
     }
     :robot => {
       all = measures.all()
-      @cursor.measure = all[moved_row(@cursor.measure.index(), all.size, direction)]
-      @cursor.leg = Leg.all[moved_column(Int(@cursor.leg), Leg.all.size, direction)]
+      @cursor.measure = all[direction.row_from(@cursor.measure.index(), all.size)]
+      @cursor.leg = Leg.all[direction.column_from(Int(@cursor.leg), Leg.all.size)]
     }
   }
 }
@@ -312,25 +298,4 @@ fn columns() -> List<Column> {
   }
 
   all
-}
-
-// Up and Down go round, as the walk does.
-fn moved_row(at: Size, count: Size, direction: Direction) -> Size {
-  match direction {
-    :up => (at + count - 1) % count
-    :down => (at + 1) % count
-    :page_up => max(at - page_rows, 0)
-    :page_down => min(at + page_rows, count - 1)
-    :left | :right | :first | :last => at
-  }
-}
-
-fn moved_column(at: Size, count: Size, direction: Direction) -> Size {
-  match direction {
-    :left => max(at - 1, 0)
-    :right => min(at + 1, count - 1)
-    :first => 0
-    :last => count - 1
-    :up | :down | :page_up | :page_down => at
-  }
 }

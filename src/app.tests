@@ -111,10 +111,16 @@ test "a new edit ends what can be redone" {
 }
 
 test "after any commands, undo goes back to the start and redo comes forward again" (
-  commands: List<Command>,
+  steps: List<(Command, LegCopy)>,
 ) {
   var app = sample()
-  for command in commands.first_items(15) { app.run(command) }
+  for (command, how) in steps.first_items(15) {
+    app.run(command)
+
+    // Random commands would seldom fill the copy form in.
+    if command is :open_copy_form { app.copy_leg(how) }
+  }
+
   app.run(:cancel)
   (last, changes) = (copy app.sheet.plan, app.past.size)
   for _ in 0..changes { app.run(:undo) }

@@ -1,4 +1,5 @@
 // The questions that are asked before a leg is copied.
+import ./direction { Direction }
 import ./plan { LegCopy }
 import ./robot { Leg }
 
@@ -16,22 +17,22 @@ pub fn CopyForm.new(from: Leg, row_count: Size) -> CopyForm {
   CopyForm { how: LegCopy { from, to: turned(from, 3), delay: row_count / 2, is_mirrored: true } }
 }
 
-pub fn CopyForm.selecting(self, step: Int) -> CopyForm {
-  CopyForm { ..self, selected: Question.all[(Int(@selected) + step).floor_mod(Question.all.size)] }
+pub fn CopyForm.move(edit self, direction: Direction, row_count: Size) {
+  @selected = Question.all[direction.row_from(Int(@selected), Question.all.size)]
+  if direction is :left { @turn_answer(-1, row_count) }
+  if direction is :right { @turn_answer(1, row_count) }
 }
 
 // Changes the selected answer. A new choice of legs is mirrored if they're on opposite sides.
-pub fn CopyForm.turning(self, step: Int, row_count: Size) -> CopyForm {
-  var how = @how
+fn CopyForm.turn_answer(edit self, step: Int, row_count: Size) {
   match @selected {
-    :from => how.from = turned(how.from, step)
-    :to => how.to = turned(how.to, step)
-    :delay => how.delay = (how.delay + step).floor_mod(row_count)
-    :mirror => how.is_mirrored = not how.is_mirrored
+    :from => @how.from = turned(@how.from, step)
+    :to => @how.to = turned(@how.to, step)
+    :delay => @how.delay = (@how.delay + step).floor_mod(row_count)
+    :mirror => @how.is_mirrored = not @how.is_mirrored
   }
 
-  if @selected is :from | :to { how.is_mirrored = how.from.is_left != how.to.is_left }
-  CopyForm { ..self, how }
+  if @selected is :from | :to { @how.is_mirrored = @how.from.is_left != @how.to.is_left }
 }
 
 fn turned(leg: Leg, step: Int) -> Leg { Leg.all[(Int(leg) + step).floor_mod(Leg.all.size)] }

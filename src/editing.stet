@@ -46,7 +46,7 @@ fn App.enter_typed(edit self) {
 }
 
 fn App.selected_value(self) -> Int {
-  if @form is some(form) { return form.selected.get(form.gait) }
+  if @dialog is some(:walk_form(form)) { return form.selected.get(form.gait) }
   if @cursor.screen is :robot { return @cursor.measure.get(@sheet.plan.robot, @cursor.leg) }
   row = @sheet.plan.rows[@cursor.row]
   match @cursor.column {
@@ -58,10 +58,12 @@ fn App.selected_value(self) -> Int {
 fn App.set_selected(edit self, value: Int) {
   claim if succeeds { @selected_value() == value } else { identical(self, old self) }
 
-  // A number for the form never lands in the cell behind it.
-  claim if old @form is not none { identical(self, App { ..old self, form: @form }) }
+  // A number for the walk form never lands in the cell behind it.
+  claim if old @dialog is some(:walk_form(_)) {
+    @dialog is some(:walk_form(_)) and identical(self, App { ..old self, dialog: @dialog })
+  }
 
-  if edit @form is some(form) { return form.set_selected(value) }
+  if edit @dialog is some(:walk_form(form)) { return form.set_selected(value) }
 
   Cursor { screen, row, column, measure, leg: selected, .. } = copy @cursor
   if screen is :robot {
@@ -106,17 +108,12 @@ fn App.remove_row(edit self) {
   @inform("Deleted row {at + 1}. Press u to bring it back.")
 }
 
-fn App.start_copy(edit self) {
-  from = if @cursor.column is :angle(leg, _) { leg } else { Leg.left_front }
-  @copying = CopyForm.new(from, @sheet.plan.rows.size)
-}
-
 // The copy is exact, even where the other leg's limits are narrower. The review flags those angles.
 fn App.copy_leg(edit self, how: LegCopy) {
   claim is_same_but_for(@sheet.plan, old @sheet.plan, how.to)
   claim is_copied(@sheet.plan, old @sheet.plan, how)
 
-  @copying = none
+  @close_dialog()
   @cursor.column = :angle(how.to, :hip)
   @change((edit plan) => plan.copy_leg(how))
   done = "Copied {how.from.title} to {how.to.title}"
@@ -149,7 +146,7 @@ fn App.make_walk(edit self, gait: Gait) {
   }
 
   // The cursor moves first, so that undo and redo show the walk, and not the robot's screen.
-  @close_form()
+  @close_dialog()
   @cursor = Cursor { ..@cursor, screen: :walk, row: 0 }
   @change((edit plan) => plan.rows = rows)
   proof maker.no_joint_is_flagged(@sheet.plan, @sheet.reviews, gait)

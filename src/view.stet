@@ -1,13 +1,13 @@
 // What the screen shows, and what each key does.
 import extra/term_ui as ui
 import extra/tui { Key }
-import ./app { App, Command, Screen }
-import ./copy_form { Question }
+import ./app { App, Command, Dialog, Screen }
+import ./copy_form { CopyForm, Question }
 import ./findings
 import ./overhead
 import ./robot_table
 import ./styles
-import ./walk_form { Field }
+import ./walk_form { Field, WalkForm }
 import ./walk_table
 
 const playback_tick = 40ms
@@ -44,22 +44,21 @@ pub fn show(edit app: App) {
   }
 
   status_line(app)
-  copy_dialog(edit app)
-  form_dialog(edit app)
-  if app.is_helping { help_dialog(edit app) }
+  if app.dialog is some(dialog) { show_dialog(edit app, dialog) }
   if app.is_playing and ui.every("playback", playback_tick) { app.step_forward() }
-  handle_input(edit app, command_for)
+  handle_input(edit app)
 }
 
-// `meaning` is given a key, and whether anything is typed.
-fn handle_input(edit app: App, meaning: fn(Key, Bool) -> Command?) {
+fn handle_input(edit app: App) {
   ui.on_event(event => {
     if event is :paste(text) {
+      if app.dialog is some(dialog) and not dialog.takes_numbers() { return false }
+
       // A cell that's copied from a spreadsheet comes with the end of its line.
       for char in text.trim().chars { app.run(:type_char(char)) }
     } else {
       key = key_of(event) else return false
-      app.run(meaning(key, not app.typed.is_empty()) else return false)
+      app.run(command_for(app.dialog, key, not app.typed.is_empty()) else return false)
     }
 
     if app.is_done { ui.quit() }
@@ -77,7 +76,17 @@ fn key_of(event: tui.Event) -> Key? {
   }
 }
 
-fn command_for(key: Key, is_typing: Bool) -> Command? {
+// An open dialog gets all of the keys.
+fn command_for(dialog: Dialog?, key: Key, is_typing: Bool) -> Command? {
+  match dialog {
+    none => table_command(key, is_typing)
+    some(:help) => help_command(key)
+    some(:copy_form(_)) => copy_form_command(key)
+    some(:walk_form(_)) => walk_form_command(key, is_typing)
+  }
+}
+
+fn table_command(key: Key, is_typing: Bool) -> Command? {
   // No character is dropped, since the rest of its number would then be taken for another.
   claim if key is :char(_) { result is not none }
 
@@ -109,31 +118,47 @@ fn command_for(key: Key, is_typing: Bool) -> Command? {
     :char('n') => :repeat_row
     :char('h') => :split_row
     :char('d') => :remove_row
-    :char('c') => :start_copy
-    :char('g') => :open_form
+    :char('c') => :open_copy_form
+    :char('g') => :open_walk_form
     :char('a') => :give_all_legs
     :char('u') => :undo
     :char('r') => :redo
     :char('e') => :export
-    :char('?') => :help
+    :char('?') => :open_help
     :char('q') => :quit
     :char(char) => :type_char(char)
     else => none
   }
 }
 
-fn form_command_for(key: Key, is_typing: Bool) -> Command? {
+fn help_command(key: Key) -> Command? {
+  if key is :escape | :enter | :char('?') | :char('q') { :close_dialog } else { none }
+}
+
+fn copy_form_command(key: Key) -> Command? {
+  match key {
+    :up => :move(:up)
+    :down => :move(:down)
+    :left => :move(:left)
+    :right => :move(:right)
+    :enter => :confirm_dialog
+    :escape => :close_dialog
+    else => none
+  }
+}
+
+fn walk_form_command(key: Key, is_typing: Bool) -> Command? {
   // No character is dropped here either, and none is one of the table's commands.
   claim if key is :char(char) {
     result == :type_char(char) or (not is_typing and result is some(:nudge(_)))
   }
 
   match key {
-    :enter if not is_typing => :make_walk
-    :escape if not is_typing => :close_form
+    :enter if not is_typing => :confirm_dialog
+    :escape if not is_typing => :close_dialog
     :tab => :enter
     :char(char) if char is not '[' | ']' | '{' | '}' => :type_char(char)
-    else => command_for(key, is_typing)
+    else => table_command(key, is_typing)
   }
 }
 
@@ -205,8 +230,11 @@ fn status_line(app: App) {
     ui.label("{app.typed}_  {about_cell(app)}", style: styles.heading)
   }
 
-  keys =
-    hints(app.cursor.screen, is_in_form: app.form is not none, is_typing: not app.typed.is_empty())
+  keys = hints(
+    app.cursor.screen,
+    is_in_form: app.dialog is some(:walk_form(_)),
+    is_typing: not app.typed.is_empty(),
+  )
   ui.label(keys, style: styles.muted)
 }
 
@@ -218,66 +246,58 @@ table hints(screen: Screen, is_in_form: Bool, is_typing: Bool) -> Str {
 }
 
 fn about_cell(app: App) -> Text {
-  if app.form is some(form) { return form.selected.help }
+  if app.dialog is some(:walk_form(form)) { return form.selected.help }
   if app.cursor.screen is :robot { return app.cursor.measure.help() }
   :angle(leg, joint) = app.cursor.column else return "Milliseconds from this row to the next."
   motor = app.sheet.plan.robot.motor(leg, joint)
   "{leg.label} {joint.name}, from {motor.low}° to {motor.high}°. More {joint.effect}."
 }
 
-fn copy_dialog(edit app: App) {
-  form = app.copying else return
-  count = app.sheet.plan.rows.size
-  ui.dialog("copy", "Copy a leg", width: :fixed(56), () => {
-    for question in Question.all {
-      ui.row(padding: (1, 0), () => {
-        ui.label(question.title, width: :fixed(8))
-        ui.label("‹ {form.answer(question, count)} ›", style: tui.Style {
-          reverse: question == form.selected,
-        })
-      })
+fn show_dialog(edit app: App, dialog: Dialog) {
+  (title, width): (Str, Size) = match dialog {
+    :help => ("Help (Esc closes it)", 75)
+    :copy_form(_) => ("Copy a leg", 56)
+    :walk_form(_) => ("Make a walk", 36)
+  }
+
+  ui.dialog(title, title, width: :fixed(width), () => {
+    match dialog {
+      :help => ui.column(padding: (1, 0), () => ui.text(help))
+      :copy_form(form) => copy_form_lines(form, app.sheet.plan.rows.size)
+      :walk_form(form) => walk_form_lines(form, app.typed)
     }
 
-    ui.label("")
-    ui.label(" ↑↓ choose  ←→ change  Enter copy  Esc cancel", style: styles.muted)
-    if ui.is_pressed(:up) { app.copying = form.selecting(-1) }
-    if ui.is_pressed(:down) { app.copying = form.selecting(1) }
-    if ui.is_pressed(:left) { app.copying = form.turning(-1, count) }
-    if ui.is_pressed(:right) { app.copying = form.turning(1, count) }
-    if ui.is_pressed(:enter) { app.run(:copy_leg(form.how)) }
-    if ui.is_pressed(:escape) { app.copying = none }
+    // While a dialog is open, only a handler that's inside it gets any input.
+    handle_input(edit app)
   })
 }
 
-fn form_dialog(edit app: App) {
-  form = app.form else return
-  ui.dialog("form", "Make a walk", width: :fixed(36), () => {
-    for field in Field.all {
-      ui.row(padding: (1, 0), () => {
-        ui.label(field.title, width: :fixed(20))
-        text = field.answer(form.gait)
-        if field == form.selected {
-          ui.label(if app.typed.is_empty() { text } else { app.typed }, style: tui.Style {
-            reverse: true,
-          })
-        } else {
-          ui.label(text)
-        }
-      })
-    }
+fn copy_form_lines(form: CopyForm, row_count: Size) {
+  for question in Question.all {
+    answer = "‹ {form.answer(question, row_count)} ›"
+    form_line(question.title, answer, question == form.selected, title_width: 8)
+  }
 
-    handle_input(edit app, form_command_for)
-  })
+  ui.label("")
+  ui.label(" ↑↓ choose  ←→ change  Enter copy  Esc cancel", style: styles.muted)
 }
 
-fn help_dialog(edit app: App) {
-  ui.dialog("help", "Help (Esc closes it)", width: :fixed(75), () => {
-    ui.column(padding: (1, 0), () => ui.text(help))
-    if ui.is_pressed(:escape)
-        or ui.is_pressed(:enter)
-        or ui.is_pressed(:char('?'))
-        or ui.is_pressed(:char('q')) {
-      app.is_helping = false
+fn walk_form_lines(form: WalkForm, typed: Str) {
+  for field in Field.all {
+    is_selected = field == form.selected
+    answer = if is_selected and not typed.is_empty() {
+      Text(typed)
+    } else {
+      field.answer(form.gait)
     }
+
+    form_line(field.title, answer, is_selected, title_width: 20)
+  }
+}
+
+fn form_line(title: Str, answer: Str, is_selected: Bool, title_width: Size) {
+  ui.row(padding: (1, 0), () => {
+    ui.label(title, width: :fixed(title_width))
+    ui.label(answer, style: tui.Style { reverse: is_selected })
   })
 }

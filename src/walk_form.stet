@@ -1,4 +1,5 @@
 // The questions that are asked before a walk is made.
+import ./direction { Direction }
 import ./entry { Refused, within }
 import ./gait { Gait, Pattern }
 import ./plan { max_ms }
@@ -27,7 +28,14 @@ pub fn WalkForm.set_selected(edit self, value: Int) {
   if @selected is :body_height { @is_height_set = true }
 }
 
-pub fn WalkForm.turn_pattern(edit self, step: Int) {
+// Left and Right change the pattern from any field.
+pub fn WalkForm.move(edit self, direction: Direction) {
+  @selected = Field.all[direction.row_from(Int(@selected), Field.all.size)]
+  if direction is :left { @turn_pattern(-1) }
+  if direction is :right { @turn_pattern(1) }
+}
+
+fn WalkForm.turn_pattern(edit self, step: Int) {
   @gait.pattern = Pattern.all[(Int(@gait.pattern) + step).floor_mod(Pattern.all.size)]
 }
 

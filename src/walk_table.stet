@@ -78,7 +78,8 @@ fn draw_row(edit frame: Frame, line: Int, app: App, layout: Layout, at: Size) {
 }
 
 fn draw_cell(edit frame: Frame, app: App, at: Size, column: Column, text: Str, style: Style) {
-  is_selected = at == app.cursor.row and column == app.cursor.column and app.form is none
+  is_selected =
+    at == app.cursor.row and column == app.cursor.column and app.dialog is not some(:walk_form(_))
   if not is_selected { return frame.append(text, style) }
   frame.append(styles.selected_text(text, app.typed), Style { ..style, reverse: true })
 }
