@@ -1,5 +1,5 @@
 // The state of the interface, and what the user can do to it. It knows nothing about the terminal.
-part dialogs, editing
+part dialogs, editing, selection
 
 import ./copy_form { CopyForm }
 import ./direction { Direction }
@@ -16,22 +16,6 @@ import ./robot { Joint, Leg }
 import ./sheet { Sheet }
 import ./stance { Stance }
 import ./walk_form { Field, WalkForm }
-
-// A column of the table that can be edited.
-pub type Column = time | angle(Leg, Joint)
-
-pub type Screen = walk | robot
-
-pub data Cursor {
-  screen: Screen = :walk,
-  row: Size = 0,
-  // How far the overhead view has got from this row toward the next.
-  percent: Percent = 0,
-  column: Column = :angle(:left_front, :hip),
-  // The selected cell of the robot's screen.
-  measure: Measure = :limb(:hip_length),
-  leg: Leg = :left_front,
-}
 
 pub type Command =
   | type_char(Char)
@@ -62,7 +46,7 @@ pub type Command =
 pub type App {
   pub readonly sheet: Frozen<Sheet>,
   pub readonly cursor: Cursor = Cursor {},
-  // A number that's being typed into the selected cell, or into the form if that's open.
+  // A number that's being typed for the selection.
   pub readonly typed: Text = "",
   pub readonly dialog: Dialog? = none,
   // The walk form keeps its values from one opening to the next.
@@ -263,39 +247,4 @@ fn App.go_to_next_trouble(edit self) {
   later = places.first_where(place => place > (@cursor.row, @cursor.percent))
   (row, percent) = later else places.first() else return @inform("No row has any trouble.")
   @cursor = Cursor { ..@cursor, row, percent }
-}
-
-fn App.move(edit self, direction: Direction) {
-  match edit @dialog {
-    some(:copy_form(form)) => form.move(direction, @sheet.plan.rows.size)
-    some(:walk_form(form)) => form.move(direction)
-    some(:help) => {}
-    none => @move_cursor(direction)
-  }
-}
-
-fn App.move_cursor(edit self, direction: Direction) {
-  match @cursor.screen {
-    :walk => {
-      @cursor.percent = 0
-      @cursor.row = direction.row_from(@cursor.row, @sheet.plan.rows.size)
-      all = columns()
-      at = all.find(@cursor.column) else panic("every column is listed")
-      @cursor.column = all[direction.column_from(at, all.size)]
-    }
-    :robot => {
-      all = measures.all()
-      @cursor.measure = all[direction.row_from(@cursor.measure.index(), all.size)]
-      @cursor.leg = Leg.all[direction.column_from(Int(@cursor.leg), Leg.all.size)]
-    }
-  }
-}
-
-fn columns() -> List<Column> {
-  var all: List<Column> = [:time]
-  for leg in Leg.all {
-    for joint in Joint.all { all.push(:angle(leg, joint)) }
-  }
-
-  all
 }

@@ -45,43 +45,6 @@ fn App.enter_typed(edit self) {
   @set_selected(entry.whole_number(typed))
 }
 
-fn App.selected_value(self) -> Int {
-  if @dialog is some(:walk_form(form)) { return form.selected.get(form.gait) }
-  if @cursor.screen is :robot { return @cursor.measure.get(@sheet.plan.robot, @cursor.leg) }
-  row = @sheet.plan.rows[@cursor.row]
-  match @cursor.column {
-    :time => row.ms
-    :angle(leg, joint) => row.angle(leg, joint)
-  }
-}
-
-fn App.set_selected(edit self, value: Int) {
-  claim if succeeds { @selected_value() == value } else { identical(self, old self) }
-
-  // A number for the walk form never lands in the cell behind it.
-  claim if old @dialog is some(:walk_form(_)) {
-    @dialog is some(:walk_form(_)) and identical(self, App { ..old self, dialog: @dialog })
-  }
-
-  if edit @dialog is some(:walk_form(form)) { return form.set_selected(value) }
-
-  Cursor { screen, row, column, measure, leg: selected, .. } = copy @cursor
-  if screen is :robot {
-    return @change((edit plan) => measure.set(edit plan.robot, selected, value))
-  }
-
-  @change((edit plan) => match column {
-    :time => plan.rows[row].ms = entry.within(value, 1, max_ms)
-    :angle(leg, joint) => {
-      // An angle may be outside its limits, if they were narrowed later. It can still come closer.
-      (motor, was) = (plan.robot.motor(leg, joint), plan.rows[row].angle(leg, joint))
-      is_closer = was <= value < motor.low or motor.high < value <= was
-      angle = if is_closer { value } else { entry.within(value, motor.low, motor.high) }
-      plan.rows[row].angles[Int(leg)][Int(joint)] = angle
-    }
-  })
-}
-
 fn App.give_all_legs(edit self) {
   (measure, value) = (@cursor.measure, @selected_value())
   @change((edit plan) => for leg in Leg.all { measure.set(edit plan.robot, leg, value) })

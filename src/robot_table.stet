@@ -37,7 +37,7 @@ pub fn draw(edit frame: Frame, app: App) {
 }
 
 fn draw_line(edit frame: Frame, line: Int, app: App, measure: Measure, legs: [Leg], width: Int) {
-  is_current = measure == app.cursor.measure and app.dialog is not some(:walk_form(_))
+  is_current = app.selection() is :robot_cell(selected, _) and selected == measure
   frame.put(0, line, measure.title(), if is_current { styles.heading } else { styles.plain })
 
   // A measure of the body has one cell, whichever leg the cursor came from.

@@ -1,7 +1,7 @@
 // What the screen shows, and what each key does.
 import extra/term_ui as ui
 import extra/tui { Key }
-import ./app { App, Command, Dialog, Screen }
+import ./app { App, Command, Dialog, Selection }
 import ./copy_form { CopyForm, Question }
 import ./findings
 import ./overhead
@@ -225,32 +225,32 @@ fn status_line(app: App) {
   if app.notice is some(notice) {
     ui.text(notice.text, style: if notice.is_warning { styles.bad } else { styles.good })
   } else if app.typed.is_empty() {
-    ui.label(about_cell(app))
+    ui.label(about_selection(app))
   } else {
-    ui.label("{app.typed}_  {about_cell(app)}", style: styles.heading)
+    ui.label("{app.typed}_  {about_selection(app)}", style: styles.heading)
   }
 
-  keys = hints(
-    app.cursor.screen,
-    is_in_form: app.dialog is some(:walk_form(_)),
-    is_typing: not app.typed.is_empty(),
-  )
+  keys = hints(app.selection(), is_typing: not app.typed.is_empty())
   ui.label(keys, style: styles.muted)
 }
 
-table hints(screen: Screen, is_in_form: Bool, is_typing: Bool) -> Str {
-  _      | _     | true  => "Enter sets it  Esc drops it  Backspace erases"
-  _      | true  | false => "↑↓ choose  ←→ pattern  0-9 type  [ ] nudge  Enter make the walk  Esc close"
-  :walk  | false | false => "Tab robot  0-9 type  [ ] nudge  c copy leg  t trouble  e export  ? help  q quit"
-  :robot | false | false => "Tab walk  0-9 type  [ ] nudge  a same for all legs  u undo  ? help  q quit"
+table hints(selection: Selection, is_typing: Bool) -> Str {
+  _                 | true  => "Enter sets it  Esc drops it  Backspace erases"
+  :field_of(_)      | false => "↑↓ choose  ←→ pattern  0-9 type  [ ] nudge  Enter make the walk  Esc close"
+  :walk_cell(_, _)  | false => "Tab robot  0-9 type  [ ] nudge  c copy leg  t trouble  e export  ? help  q quit"
+  :robot_cell(_, _) | false => "Tab walk  0-9 type  [ ] nudge  a same for all legs  u undo  ? help  q quit"
 }
 
-fn about_cell(app: App) -> Text {
-  if app.dialog is some(:walk_form(form)) { return form.selected.help }
-  if app.cursor.screen is :robot { return app.cursor.measure.help() }
-  :angle(leg, joint) = app.cursor.column else return "Milliseconds from this row to the next."
-  motor = app.sheet.plan.robot.motor(leg, joint)
-  "{leg.label} {joint.name}, from {motor.low}° to {motor.high}°. More {joint.effect}."
+fn about_selection(app: App) -> Text {
+  match app.selection() {
+    :walk_cell(_, :time) => "Milliseconds from this row to the next."
+    :walk_cell(_, :angle(leg, joint)) => {
+      motor = app.sheet.plan.robot.motor(leg, joint)
+      "{leg.label} {joint.name}, from {motor.low}° to {motor.high}°. More {joint.effect}."
+    }
+    :robot_cell(measure, _) => measure.help()
+    :field_of(form) => form.selected.help
+  }
 }
 
 fn show_dialog(edit app: App, dialog: Dialog) {

@@ -23,9 +23,11 @@ pub fn WalkForm.reopened(self, robot: Robot) -> WalkForm {
   WalkForm { ..self, gait: Gait { ..@gait, body_height }, selected: :pattern }
 }
 
-pub fn WalkForm.set_selected(edit self, value: Int) {
-  @selected.set(edit @gait, value)
-  if @selected is :body_height { @is_height_set = true }
+// The form with this value in its selected field.
+pub fn WalkForm.with_value(self, value: Int) -> WalkForm {
+  var gait = @gait
+  @selected.set(edit gait, value)
+  WalkForm { ..self, gait, is_height_set: @is_height_set or @selected is :body_height }
 }
 
 // Left and Right change the pattern from any field.

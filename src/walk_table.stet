@@ -78,9 +78,7 @@ fn draw_row(edit frame: Frame, line: Int, app: App, layout: Layout, at: Size) {
 }
 
 fn draw_cell(edit frame: Frame, app: App, at: Size, column: Column, text: Str, style: Style) {
-  is_selected =
-    at == app.cursor.row and column == app.cursor.column and app.dialog is not some(:walk_form(_))
-  if not is_selected { return frame.append(text, style) }
+  if app.selection() != :walk_cell(at, column) { return frame.append(text, style) }
   frame.append(styles.selected_text(text, app.typed), Style { ..style, reverse: true })
 }
 
