@@ -1,6 +1,7 @@
-// The sample walk, with any mix of the five kinds of trouble. None of them causes another.
+// Walks that have trouble.
 import ./plan { Plan }
 
+// The sample walk, with any mix of the five kinds of trouble. None of them causes another.
 pub data Faults {
   limit: Bool = false,
   tip: Bool = false,
@@ -38,4 +39,14 @@ pub fn Faults.words(self) -> List<Text> {
     if @fast and at >= 2 { words.push("fast") }
     words.join(" ")
   })
+}
+
+// Both rows are balanced, but the left middle foot leaves before the other two have landed.
+pub fn tips_halfway() -> Plan {
+  var plan = Plan.sample()
+  plan.remove_row(2)
+  plan.remove_row(0)
+  plan.rows[0].angles = [[0, 20, 0], [0, 0, 0], [0, 20, 0], [0, 0, 0], [0, 0, 0], [0, 0, 0]]
+  plan.rows[1].angles = [[0, 0, 0], [0, 20, 0], [0, 0, 0], [0, 0, 0], [0, 0, 0], [0, 0, 0]]
+  plan
 }

@@ -1,36 +1,17 @@
 // A Session runs the view with no terminal.
+import ./keystrokes {
+  all_keys, backspace, center_at, ctrl_h, down, end, escape, fill, home, left, page_down, page_up,
+  paste_end, paste_start, pasted, printable_ascii, right, to_angle, to_measure, to_sag, up,
+}
 import ./motion
 import ./outline_model
 import ./plan { Plan }
 import ./robot { Joint, Leg }
-import ./troubled_walks { Faults }
-
-const up = "\x1b[A"
-const down = "\x1b[B"
-const left_key = "\x1b[D"
-const right = "\x1b[C"
-const home = "\x1b[H"
-const end = "\x1b[F"
-const page_up = "\x1b[5~"
-const page_down = "\x1b[6~"
-const backspace = "\x7f"
-const escape = "\x1b"
-
-fn frame_after(edit app: App, keys: Str, size: (Int, Int) = (80, 24)) -> tui.Frame {
-  var session = ui.Session.new(size)
-  session.send_keys(keys, uses_alt: false)
-  session.render((edit provider) => with ui.View = edit provider { show(edit app) })
+import ./screens {
+  answers, frame_after, message_line, plan_after, render, screen_after, selected_after, style_of,
+  words_in_table,
 }
-
-fn screen_after(keys: Str, plan: Plan = Plan.sample(), size: (Int, Int) = (80, 24)) -> Text {
-  var app = App.new(plan)
-  frame_after(edit app, keys, size).text()
-}
-
-fn selected_after(keys: Str) -> Text {
-  var app = App.new(Plan.sample())
-  ui.highlighted_text(frame_after(edit app, keys)).trim()
-}
+import ./troubled_walks { Faults, tips_halfway }
 
 test "the table shows each row's angles, grounded feet and balance" {
   screen = screen_after("")
@@ -46,7 +27,7 @@ test "the arrows move the cursor, and go round from the first row to the last" {
 
 test "PgDn and PgUp move by eight rows, and stop at the ends" {
   var app = App.new(Plan.sample())
-  expect frame_after(edit app, "g" + left_key + "\r").text().starts_with("Walk  24 rows")
+  expect frame_after(edit app, "g" + left + "\r").text().starts_with("Walk  24 rows")
   for row in [9, 17, 24, 24] {
     expect frame_after(edit app, page_down).text().contains("╭ Row {row} ")
   }
@@ -55,9 +36,6 @@ test "PgDn and PgUp move by eight rows, and stop at the ends" {
     expect frame_after(edit app, page_up).text().contains("╭ Row {row} ")
   }
 }
-
-// The line above the line of keys.
-fn message_line(screen: Str) -> Text { screen.lines()[22].trim() }
 
 test "the line above the keys explains the selected cell" {
   expect message_line(screen_after(right)) == "LF lift, from -60° to 75°. More raises the thigh."
@@ -122,14 +100,6 @@ test "the panel explains each kind of trouble" {
   expect screen.contains("LF lift needs 74 ms to reach row 1.")
 }
 
-// What each of the four rows says after its feet and its balance.
-fn words_in_table(screen: Str) -> List<Text> {
-  screen.lines()[3..7].map(line => {
-    verdict = line.cut_text(" ok ").1 else panic("every row is balanced")
-    verdict.words().list()[1..].join(" ")
-  })
-}
-
 test "the table, the title and the panel tell of just the trouble that there is" (faults: Faults) {
   (plan, expected) = (faults.plan(), faults.words())
   screen = screen_after("", plan, (140, 40))
@@ -178,16 +148,6 @@ test "a robot that rests on its belly is said to tip" {
   expect screen.contains("○○○ ○○○ TIPS") and screen.contains("Tips: no foot is on the ground.")
 }
 
-// Both rows are balanced, but the left middle foot leaves before the other two have landed.
-fn tips_halfway() -> Plan {
-  var plan = Plan.sample()
-  plan.remove_row(2)
-  plan.remove_row(0)
-  plan.rows[0].angles = [[0, 20, 0], [0, 0, 0], [0, 20, 0], [0, 0, 0], [0, 0, 0], [0, 0, 0]]
-  plan.rows[1].angles = [[0, 0, 0], [0, 20, 0], [0, 0, 0], [0, 0, 0], [0, 0, 0], [0, 0, 0]]
-  plan
-}
-
 test "t goes to the moment when it tips, and then round to the others" {
   expect screen_after("", tips_halfway()).contains("Tips 11% of the way to row 2.")
   screen = screen_after("t", tips_halfway())
@@ -203,25 +163,25 @@ test "the view steps between rows, in both directions" {
   expect screen_after(".".repeat(20)).contains("Row 2")
 }
 
-fn press(edit session: ui.Session, edit app: App, keys: Str, ticks: Int) {
+fn press_and_wait(edit session: ui.Session, edit app: App, keys: Str, ticks: Int) {
   session.send_keys(keys)
   for tick in 0..=ticks {
     if tick > 0 { session.advance(playback_tick) }
-    _ = session.render((edit provider) => with ui.View = edit provider { show(edit app) })
+    _ = render(edit session, edit app)
   }
 }
 
 test "space plays the walk until another key is pressed" {
   var app = App.new(Plan.sample()), session = ui.Session.new((80, 24))
-  press(edit session, edit app, " ", 23)
-  press(edit session, edit app, each(" ", "t"), 10)
+  press_and_wait(edit session, edit app, " ", 23)
+  press_and_wait(edit session, edit app, each(" ", "t"), 10)
   expect app.cursor.row == 1 and app.cursor.percent == 15
 }
 
 test "space doesn't play while a number is being typed" {
   var app = App.new(Plan.sample()), session = ui.Session.new((80, 24))
   keys = each("12 ", "99 ", "12.5 ")
-  press(edit session, edit app, keys, 3)
+  press_and_wait(edit session, edit app, keys, 3)
   expect app.typed == keys and app.cursor.percent == 0
 }
 
@@ -238,12 +198,6 @@ test "h leaves the cursor in a new row halfway to the next, where a half goes to
   screen = frame_after(edit app, "h").text()
   expect screen.contains("╭ Row 2 ") and screen.contains("  2 100│  -5    0    4│")
   expect app.sheet.plan.rows.map(row => Int(row.ms)) == [100, 100, 200, 200, 200]
-}
-
-fn plan_after(keys: Str, plan: Plan = Plan.sample()) -> Plan {
-  var app = App.new(plan)
-  _ = frame_after(edit app, keys)
-  app.sheet.plan
 }
 
 test "a copy starts as the opposite leg, mirrored and half a cycle later" {
@@ -271,7 +225,7 @@ test "a copy to the same side isn't mirrored, and its delay goes round" {
     expect screen_after(opened).contains(answer)
   }
 
-  same_side = opened + left_key
+  same_side = opened + left
   expect screen_after(same_side).contains("To      ‹ left rear ›")
   expect screen_after(same_side).contains("Mirror  ‹ no ›")
 
@@ -294,11 +248,26 @@ test "a copy that breaks the other leg's limits says so" {
 
 test "Tab shows the robot, where a length is entered for one leg or for all" {
   expect screen_after("\t").contains("shin length, mm          80   80   80   80   80   80")
-  one = "\t" + down + down + right + "95\r"
+  one = to_measure(:limb(:shin_length)) + right + "95\r"
   expect screen_after(one).contains("shin length, mm          80   95   80   80   80   80")
   expect screen_after(one + "\t").contains("○●○ ○○○ TIPS")
   expect plan_after(one + "a").robot.limbs.all(limb => limb.shin_length == 95)
   expect plan_after(one + "a\tuu") == Plan.sample()
+}
+
+// The other tests reach a measure by its name, so this one holds them in their order.
+test "the measures are in order: the leg's, each motor's and then the body's" {
+  var titles: List<Text> = ["hip length", "thigh length", "shin length", "mounted forward"]
+  titles += ["mounted left", "points at", "leg weight", "lift sag"]
+  for joint in ["hip", "lift", "knee"] {
+    for title in ["lowest", "highest", "top speed", "motor at 0°", "steps in 90°"] {
+      titles.push("{joint} {title}")
+    }
+  }
+
+  titles += ["body weight", "its center forward", "its center left", "ground", "slip"]
+  lines = screen_after("\t", size: (80, 40)).lines().map(line => Text(line))
+  for at, title in titles { expect lines[2 + at].starts_with(title) }
 }
 
 test "the body's measures are at the end, with one cell each" {
@@ -307,7 +276,7 @@ test "the body's measures are at the end, with one cell each" {
 }
 
 test "narrowing a limit flags the angles past it, and doesn't change them" {
-  keys = "\t" + down.repeat(9) + "10\t"
+  keys = to_measure(:motor(:hip, :high)) + "10\t"
   expect plan_after(keys).rows == Plan.sample().rows
     and screen_after(keys).contains("ok 98   limit")
 }
@@ -316,7 +285,7 @@ test "a value that one leg can't take is given to none" {
   var plan = Plan.sample()
   plan.robot.limbs[0].motors[0] = robot.Motor { ..plan.robot.limbs[0].motors[0], low: 50, high: 60 }
   plan.robot.limbs[1].motors[0].high = 60
-  expect plan_after("\t" + down.repeat(8) + "a", plan) == plan
+  expect plan_after(to_measure(:motor(:hip, :low)) + "a", plan) == plan
 }
 
 test "rows can't be changed from the robot's screen" {
@@ -337,7 +306,7 @@ test "a key for the other screen says so, and leaves nothing to undo" {
 
 test "undo and redo go back to the screen and the cell where the change was made" {
   var app = App.new(Plan.sample())
-  _ = frame_after(edit app, "\t" + down + "62\r")
+  _ = frame_after(edit app, to_measure(:limb(:thigh_length)) + "62\r")
   for (keys, thigh) in [("\t" + down + down + "u", 55), (Text("\tr"), 62)] {
     frame = frame_after(edit app, keys)
     expect frame.text().starts_with("Robot") and ui.highlighted_text(frame).trim() == "{thigh}"
@@ -346,7 +315,7 @@ test "undo and redo go back to the screen and the cell where the change was made
 }
 
 test "a length with a point is refused, for one leg or for all" {
-  keys = "\t" + down + "62.5\r"
+  keys = to_measure(:limb(:thigh_length)) + "62.5\r"
   expect plan_after(keys + each("", "a")) == Plan.sample()
   expect screen_after(keys).contains(`Can't take "62.5": a whole number is needed`)
   expect screen_after(keys + "u").contains("There's nothing to undo.")
@@ -385,9 +354,6 @@ test "a slip for the minus sign gets the number refused, and doesn't leave it po
   expect screen_after(text + "\r").contains("Can't read {text} as a number.")
 }
 
-// What a terminal sends for a paste.
-fn pasted(text: Str) -> Text { "\x1b[200~{text}\x1b[201~" }
-
 test "a number can be pasted, in part or along with the end of its line" {
   keys = each(pasted("-25"), "-" + pasted("2") + "5", pasted("-25\r\n"))
   expect plan_after(keys + "\r").rows[0].angle(:left_front, :hip) == -25
@@ -400,42 +366,6 @@ test "the help fits a small terminal, and keeps keys from the table" {
   expect plan_after("?d]") == Plan.sample()
   expect not screen_after("?" + each("\x1b", "\r", "?", "q")).contains("arrows")
 }
-
-const all_keys: List<Text> = [
-  up,
-  down,
-  right,
-  left_key,
-  end,
-  "\x1b[H",
-  "\x1b[5~",
-  "\x1b[6~",
-  "\t",
-  "\r",
-  "\x7f",
-  "1",
-  "9",
-  "0",
-  "-",
-  "[",
-  "]",
-  "\{",
-  "\}",
-  "n",
-  "h",
-  "d",
-  "c",
-  "g",
-  "a",
-  "u",
-  "r",
-  ",",
-  ".",
-  " ",
-  "t",
-  "e",
-  "?",
-]
 
 type Columns = Int where 0 <= it <= 140
 type Rows = Int where 0 <= it <= 45
@@ -471,14 +401,7 @@ test "a weight that's only just inside is pointed out, and one on the outline ti
 }
 
 // These keys tuck the left middle foot in, so that it's down but inside the outline of the others.
-const tuck_in = right.repeat(4) + "-20" + right + "-20\r"
-
-fn center_at(forward: Int, left: Int) -> Text { "\t" + up.repeat(4) + "{forward}{down}{left}\t" }
-
-// The style that the first `text` on the screen is drawn in.
-fn style_of(frame: tui.Frame, text: Str) -> tui.Style? {
-  frame.runs().flat_map(line => line).first_where(run => run.text.contains(text))?.style
-}
+const tuck_in = to_angle(:left_middle, :lift) + "-20" + right + "-20\r"
 
 test "the margin is to the outline and not to a foot inside it, in a row and between rows" {
   screen = screen_after(tuck_in)
@@ -495,12 +418,12 @@ test "a weight that's over a foot inside the outline isn't barely balanced" {
 }
 
 test "with a foot tucked in, a weight near the outline is still pointed out" {
-  (left, expected, style) = each(
+  (leftward, expected, style) = each(
     (162, "Barely balanced: only 2.8 mm inside.", styles.caution),
     (180, "Tips: the weight is 8.5 mm outside.", styles.bad),
   )
   var app = App.new(Plan.sample())
-  expect style_of(frame_after(edit app, tuck_in + center_at(0, left)), expected) == style
+  expect style_of(frame_after(edit app, tuck_in + center_at(0, leftward)), expected) == style
 }
 
 test "a walk that all but tips in mid-step is thin, and t goes to the closest moments" {
@@ -535,7 +458,7 @@ test "a row that tips isn't thin as well" {
 }
 
 test "a row that's thin and too fast counts once, and its troubles begin with thin" {
-  screen = screen_after(center_at(58, 0) + up + "\x1b[H60\r")
+  screen = screen_after(center_at(58, 0) + up + home + "60\r")
   expect words_in_table(screen)[3] == "thin fast" and screen.contains("trouble in 2 rows")
   (before, after) = screen.cut_text("Only 0.2 mm inside 90% of the way to row 1.")
   expect not before.contains(" needs ") and after?.contains(" needs ") == true
@@ -574,7 +497,7 @@ test "the table marks each joint, each foot and the balance as the review found 
   // The cursor is moved to the time, since the cell that it's on has a style of its own.
   var app = App.new(plan)
   for at, found in copy app.sheet.reviews {
-    frame = frame_after(edit app, if at == 0 { "\x1b[H" } else { down }, (140, 80))
+    frame = frame_after(edit app, if at == 0 { home } else { down }, (140, 80))
     cells = cells_of(frame, 3 + at)
     columns = cells.split_where(cell => cell.0 == '│')
     (legs, verdict) = (columns[1..7], columns[7])
@@ -749,8 +672,6 @@ test "in any cell, what's typed is stored as it was typed, or is refused and not
   }
 }
 
-const printable_ascii = List.filled_by(95, i => "{Char(u8(32 + i))}")
-
 test "in any cell, every printable character joins what's typed, and does nothing else" (
   cell: Cell,
   first: u8,
@@ -832,23 +753,6 @@ test "the key that tries to enter a refused number does nothing but say so" {
   expect app == expected
 }
 
-// From the pattern, these keys enter a number in a field of the form, and go back.
-fn fill(field: Field, text: Str) -> Text {
-  down.repeat(Int(field)) + text + "\r" + up.repeat(Int(field))
-}
-
-// What the form shows in each field. It's none if the form is closed.
-fn answers(screen: Str) -> Text? {
-  form = try screen.cut_text("╭ Make a walk").1
-  var found = List<Text>()
-  for field in Field.all {
-    rest = try form.cut_text(field.title).1
-    found.push(rest.cut_text("│").0.trim())
-  }
-
-  found.join(" ")
-}
-
 const first_answers = "‹ tripod › 60 0 0 20 80 100"
 
 test "g opens the form on either screen, and Escape closes it" {
@@ -862,7 +766,7 @@ test "Up and Down go round the form's fields, and Left and Right round the patte
   expect selected_after("g" + up) == "100"
   expect screen_after("g" + up + up).contains("From the floor to the hips.")
 
-  (keys, pattern) = each((Text(right), "ripple"), (right + right, "wave"), (Text(left_key), "wave"))
+  (keys, pattern) = each((Text(right), "ripple"), (right + right, "wave"), (Text(left), "wave"))
   expect answers(screen_after("g" + each("", down) + keys)) == "‹ {pattern} › 60 0 0 20 80 100"
 }
 
@@ -928,7 +832,7 @@ test "in the form, every character but a nudge is only typed" {
 }
 
 test "the form takes its body height from the shins each time, and keeps its other values" {
-  short_shin = "\t{down}{down}70\r"
+  short_shin = to_shins + "70\r"
   expect answers(screen_after(short_shin + "g")) == "‹ tripod › 60 0 0 20 70 100"
 
   keys = "g" + right + fill(:heading, "90") + escape + short_shin
@@ -936,7 +840,7 @@ test "the form takes its body height from the shins each time, and keeps its oth
   expect answers(screen_after(keys + "ug")) == "‹ ripple › 60 90 0 20 80 100"
 }
 
-const to_shins = "\t" + down + down
+const to_shins = to_measure(:limb(:shin_length))
 
 test "the body height follows the shins until it's typed, and is kept from then on" {
   looked = "g" + escape + to_shins + "110\rag"
@@ -957,7 +861,7 @@ test "only a number or a nudge that's taken sets the body height, even to what i
     (Text("-1\r"), 110),
     (Text("7.5\r"), 110),
     ("75" + escape, 110),
-    (right + left_key + "\t", 110),
+    (right + left + "\t", 110),
     (down + "][", 110),
   )
 
@@ -990,7 +894,7 @@ test "a walk is made for the legs that were entered" {
   keys = "\t28\ra{down}62\ra{down}110\rag"
   expect answers(screen_after(keys)) == "‹ tripod › 60 0 0 20 110 100"
 
-  screen = screen_after(keys + left_key + fill(:stride, "100") + "\r")
+  screen = screen_after(keys + left + fill(:stride, "100") + "\r")
   expect screen.contains("24 rows in 2400 ms  no trouble")
   expect screen.lines()[3].contains("│  18   -3   17│●●● ●●●")
 }
@@ -1042,8 +946,6 @@ test "a walk that's slowed and has trouble says both" {
   expect screen.contains("Made 8 rows of 74 ms, slowed for the joints, but this walk has trouble.")
 }
 
-const to_sag = "\t" + down.repeat(7)
-
 fn sags_after(keys: Str) -> List<Int> {
   plan_after(keys).robot.limbs.map(limb => Int(limb.lift_sag))
 }
@@ -1075,8 +977,6 @@ test "sag changes nothing on the walk's screen, or in a walk that's made" (sags:
   expect screen_after(keys, sagging, (125, 40)) == screen_after(keys, plan, (125, 40))
 }
 
-const ctrl_h = "\x08"
-
 test "Ctrl-H erases in a cell and in the form, and with nothing typed changes no cell" {
   expect plan_after("1{ctrl_h}2\r").rows[0].angle(:left_front, :hip) == 2
   expect answers(screen_after("g{down}9{ctrl_h}40\r")) == "‹ tripod › 40 0 0 20 80 100"
@@ -1099,7 +999,7 @@ fn type_bytes(edit app: App, bytes: [u8]) {
   parser.push(bytes)
   parser.flush()
   while parser.next_without_alt() is some(event) { session.send_event(event) }
-  _ = session.render((edit provider) => with ui.View = edit provider { show(edit app) })
+  _ = render(edit session, edit app)
 }
 
 test "in any cell or the form, bytes that aren't UTF-8 are typed, and the number is refused" (
@@ -1116,7 +1016,7 @@ test "in any cell or the form, bytes that aren't UTF-8 are typed, and the number
   if each(false, true) { _ = frame_after(edit app, "g" + down) }
   var expected = copy app
   (before, after) = each(("", "20"), ("2", ""), ("1", "2"), ("", "d"))
-  (opening, closing) = each(("", ""), ("\x1b[200~", "\x1b[201~"))
+  (opening, closing) = each(("", ""), (paste_start, paste_end))
   type_bytes(edit app, concat([before, opening, noise, closing, after]))
   expect app.typed.contains("\u{fffd}")
   expect app.typed.starts_with(before) and app.typed.ends_with(after)
