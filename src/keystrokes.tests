@@ -13,7 +13,9 @@ pub const page_up = "\x1b[5~"
 pub const page_down = "\x1b[6~"
 pub const backspace = "\x7f"
 pub const escape = "\x1b"
+pub const ctrl_c = "\x03"
 pub const ctrl_h = "\x08"
+pub const ctrl_z = "\x1a"
 
 pub const paste_start = "\x1b[200~"
 pub const paste_end = "\x1b[201~"
@@ -45,6 +47,9 @@ pub fn between(from: Measure, to: Measure) -> Text {
   lines = to.index() - from.index()
   if lines < 0 { up.repeat(-lines) } else { down.repeat(lines) }
 }
+
+// From the left front leg's cell of a measure to another leg's.
+pub fn to_leg(leg: Leg) -> Text { right.repeat(Int(leg)) }
 
 pub const to_sag = to_measure(:limb(:lift_sag))
 

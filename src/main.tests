@@ -4,8 +4,14 @@ import extra/tui
 import server/scenarios {
   HostProcess, becomes_true, main_host, read_file, run_command, start_command, wait, write_file,
 }
+import ./keystrokes {
+  backspace, between, center_at, ctrl_c, ctrl_z, fill, home, to_angle, to_leg, to_measure, to_sag,
+  up,
+}
+import ./measures { Measure }
 import ./plan { Plan }
 import ./robot { Motor }
+import ./screens { message_line }
 import ./troubled_walks { Faults }
 
 fn screen(program: HostProcess) -> Text {
@@ -33,10 +39,31 @@ fn finish(program: HostProcess) -> Int? {
 
 fn on_machine(scene: fn()) { scenarios.run(main, autostart: false, scene) }
 
-// The first angle in the file. `read_file` doesn't follow a link.
-fn saved_angle(file: Str = "walk.json") -> Int? {
-  json.decode_saved<Plan>(try read_file(file)).rows[0].angles[0][0] catch e { panic("{e}") }
+// `read_file` doesn't follow a link.
+fn saved_plan(file: Str = "walk.json") -> Plan? {
+  json.decode_saved<Plan>(try read_file(file)) catch e { panic("{e}") }
 }
+
+// The left front hip in row 1, which is where the cursor starts.
+fn saved_angle(file: Str = "walk.json") -> Int? {
+  (try saved_plan(file)).rows[0].angle(:left_front, :hip)
+}
+
+// The export's lines after the heading.
+fn exported_rows(file: Str = "motors.csv") -> List<Text> {
+  (read_file(file) else panic("it wasn't written")).lines()[1..].map(line => Text(line))
+}
+
+// Types the keys, exports, and returns the lines after the heading.
+fn export_after(program: HostProcess, keys: Str) -> List<Text> {
+  program.type_text(keys + "e")
+  wait(1s)
+  expect screen(program).contains("Exported")
+  exported_rows()
+}
+
+// The program wrote this before it knew of sag.
+const saved_before_sag: [u8] = embed "saved_before_sag.json"
 
 test "a new file starts as the sample, and isn't written until something changes" with scenarios {
   on_machine(() => {
@@ -86,7 +113,7 @@ test "a change is saved before Ctrl-Z stops the program, and its timers with it"
     program.type_text("-33\r")
     wait(10ms)
     expect screen(program).contains("-33")
-    program.type_text("\x1a")
+    program.type_text(ctrl_z)
     wait(100ms)
     program.signal(:kill)
     expect saved_angle() == -33
@@ -100,7 +127,7 @@ test "the last change is saved however the program is stopped" with scenarios {
     match each(0..4) {
       0 => expect finish(program) == 0
       1 => {
-        program.type_text("\x03")
+        program.type_text(ctrl_c)
         expect program.wait_for_exit(10s) == 130
       }
       2 => program.signal(:term)
@@ -178,10 +205,9 @@ test "any plan is read back just as it was saved" (plan: Plan) with scenarios {
     }))
 
     program = start()
-    press(program, "\x1b[Ad", "Deleted row")
+    press(program, up + "d", "Deleted row")
     expect finish(program) == 0
-    saved = json.decode_saved<Plan>(read_file("walk.json") else panic("it's gone"))
-    expect saved == Plan { ..plan, rows: plan.rows.first_items(3) }
+    expect saved_plan() == Plan { ..plan, rows: plan.rows.first_items(3) }
   })
 }
 
@@ -215,32 +241,28 @@ test "e exports the motor positions, with a number that has just been entered" w
   on_machine(() => {
     (arguments, name) = each(("walk.json", "motors.csv"), ("walk.json --out legs.csv", "legs.csv"))
     press(start(arguments), "-9\re", "Exported 4 rows to {name}.")
-    lines = (read_file(name) else panic("it wasn't written")).lines().map(line => Text(line))
-    expect lines.size == 5 and lines[1].starts_with("200,1400,1489,1600,")
+    rows = exported_rows(name)
+    expect rows.size == 4 and rows[0].starts_with("200,1400,1489,1600,")
   })
 }
 
-test "a motor position with a comma is refused, and nothing is exported or saved" with scenarios {
+const hip_zero = Measure.motor(:hip, :zero)
+
+test "a position with a comma or a space is refused, and isn't exported or saved" with scenarios {
   on_machine(() => {
-    program = start()
-    press(program, "\t" + "\x1b[B".repeat(11) + "1,500\r", `"1,500": a whole number is needed`)
+    (program, text) = (start(), each("1,500", "1 500"))
+    press(program, to_measure(hip_zero) + text + "\r", "\"{text}\": a whole number is needed")
     expect screen(program).contains("hip motor at 0°        1500 1500")
     expect read_file("motors.csv") is none
 
-    press(program, "e", "Exported 4 rows")
-    csv = read_file("motors.csv") else panic("it wasn't written")
-    expect csv.lines()[1].starts_with("200,1378,")
-    expect finish(program) == 0 and read_file("walk.json") is none
-  })
-}
+    exports = each(true, false)
+    if exports {
+      press(program, "e", "Exported 4 rows")
+      expect exported_rows()[0].starts_with("200,1378,")
+    }
 
-test "a motor position with a space is refused, and nothing is exported or saved" with scenarios {
-  on_machine(() => {
-    program = start()
-    press(program, "\t" + "\x1b[B".repeat(11) + "1 500\r", `"1 500": a whole number is needed`)
-    expect screen(program).contains("hip motor at 0°        1500 1500")
-    expect finish(program) == 0
-    expect read_file("motors.csv") is none and read_file("walk.json") is none
+    expect finish(program) == 0 and read_file("walk.json") is none
+    expect (read_file("motors.csv") is not none) == exports
   })
 }
 
@@ -258,10 +280,11 @@ test "a unit after an angle is refused, and no row is deleted or exported" with 
 test "a unit or an exponent in a measure is refused, and a works after Enter" with scenarios {
   on_machine(() => {
     program = start()
-    press(program, "\t\x1b[B6cm\r", "Can't read 6cm as a number.")
-    press(program, "\x1b[B".repeat(10) + "1e3\r", "Can't read 1e3 as a number.")
+    thigh = Measure.limb(:thigh_length)
+    press(program, to_measure(thigh) + "6cm\r", "Can't read 6cm as a number.")
+    press(program, between(thigh, hip_zero) + "1e3\r", "Can't read 1e3 as a number.")
     expect screen(program).contains("hip motor at 0°        1500 1500")
-    press(program, "\x1b[A".repeat(10), "thigh length, mm         55   55")
+    press(program, between(hip_zero, thigh), "thigh length, mm         55   55")
     press(program, "62\ra", "thigh length, mm         62   62   62   62   62   62")
     expect finish(program) == 0 and read_file("motors.csv") is none
   })
@@ -276,7 +299,7 @@ test "quit, nudge and help are typed in mid-number, and work once it's entered" 
     expect not typing.contains("Help")
     expect keys.contains("Enter") and keys.contains("Esc") and not keys.contains("q")
 
-    press(program, "\x7f\x7f\x7f\r", "1 200│   5")
+    press(program, backspace.repeat(3) + "\r", "1 200│   5")
     press(program, "]", "1 200│   6")
     expect finish(program) == 0 and saved_angle() == 6
   })
@@ -295,7 +318,7 @@ test "a thin walk is exported as it is, with a warning" with scenarios {
     press(program, "e", "Exported 4 rows to motors.csv.")
     untouched = read_file("motors.csv")
     write_file("motors.csv", "before")
-    press(program, "\t" + "\x1b[A".repeat(4) + "58\te", "but this walk still has trouble.")
+    press(program, center_at(58, 0) + "e", "but this walk still has trouble.")
     expect read_file("motors.csv") == untouched
   })
 }
@@ -313,8 +336,7 @@ test "an export is of the walk as it was, even if more keys arrive along with e"
     program = start()
     program.type_text("45\reu")
     expect finish(program) == 0
-    csv = read_file("motors.csv") else panic("it wasn't written")
-    expect csv.lines()[1].starts_with("200,2000,")
+    expect exported_rows()[0].starts_with("200,2000,")
   })
 }
 
@@ -340,7 +362,11 @@ test "an angle outside its limits leaves the last export as it was" with scenari
   on_machine(() => {
     write_file("motors.csv", "before")
     program = start()
-    press(program, "\t" + "\x1b[B".repeat(9) + "10\re", "LF hip is outside its limits in row 3.")
+    press(
+      program,
+      to_measure(:motor(:hip, :high)) + "10\re",
+      "LF hip is outside its limits in row 3.",
+    )
     expect screen(program).contains("Row 3") and read_file("motors.csv") == "before"
   })
 }
@@ -430,7 +456,7 @@ test "an export onto a pipe that nothing reads, or a folder, is refused at once"
       program = start("walk.json --out out")
       program.type_text("e")
       wait(50ms)
-      expect screen(program).lines()[22].starts_with("Not exported: ")
+      expect message_line(screen(program)).starts_with("Not exported: ")
       expect finish(program) == 0 and kind is not none and io.stat("out")?.kind == kind
     }
   })
@@ -440,29 +466,24 @@ test "a walk that's made is exported and saved like any other" with scenarios {
   on_machine(() => {
     program = start()
     press(program, "g\re", "Exported 8 rows to motors.csv.")
-    exported = read_file("motors.csv") else panic("it was exported")
-    expect exported.lines().size == 1 + 8 and exported.lines()[1].starts_with("100,1611,1500,1456,")
+    rows = exported_rows()
+    expect rows.size == 8 and rows[0].starts_with("100,1611,1500,1456,")
     expect finish(program) == 0 and screen(start()).contains("8 rows in 800 ms  no trouble")
   })
 }
-
-const to_sag = "\t" + "\x1b[B".repeat(7)
-
-// The program wrote this before it knew of sag.
-const saved_before_sag: [u8] = embed "saved_before_sag.json"
 
 test "a file from before sag opens and exports as it did, and can be given a sag" with scenarios {
   on_machine(() => {
     write_file("walk.json", saved_before_sag)
     first = start()
     press(first, "e", "Exported 2 rows")
-    expect (read_file("motors.csv") else panic("it wasn't written")).lines()[1..] == [
+    expect exported_rows() == [
       "200,1500,1450,1500,1500,1733,1300,1500,1500,1500,1500,1733,1300,1500,1500,1500,1500,1733,1300",
       "200,1500,1683,1300,1500,1500,1500,1500,1733,1300,1500,1500,1500,1500,1733,1300,1500,1500,1500",
     ]
 
     press(first, to_sag, "lift sag, °               0    0    0    0    0    0")
-    first.type_text("\x1b[C\x1b[C3\r")
+    first.type_text(to_leg(:left_rear) + "3\r")
     expect finish(first) == 0
     press(start(), "\t", "lift sag, °               0    0    3    0    0    0")
 
@@ -472,16 +493,8 @@ test "a file from before sag opens and exports as it did, and can be given a sag
     expected.robot.limbs[0].shin_length = 82
     expected.robot.limbs[0].motors[1].zero = 1450
     expected.robot.limbs[2].lift_sag = 3
-    expect json.decode_saved<Plan>(read_file("walk.json") else panic("it's gone")) == expected
+    expect saved_plan() == expected
   })
-}
-
-// Types the keys, exports, and returns the lines after the heading.
-fn export_after(program: HostProcess, keys: Str) -> List<Text> {
-  program.type_text(keys + "e")
-  wait(1s)
-  expect screen(program).contains("Exported")
-  (read_file("motors.csv") else panic("it wasn't written")).lines()[1..].map(line => Text(line))
 }
 
 fn lifts(line: Str) -> Text {
@@ -509,8 +522,8 @@ test "one leg's sag works on a reversed motor, and changes no other column" with
   on_machine(() => {
     program = start()
     before = export_after(program, "")
-    after =
-      export_after(program, to_sag + "\x1b[C".repeat(4) + "6" + "\x1b[B".repeat(10) + "-1000\r")
+    to_steps = between(:limb(:lift_sag), :motor(:lift, :quarter_turn))
+    after = export_after(program, to_sag + to_leg(:right_middle) + "6" + to_steps + "-1000\r")
     expect after.size == 4
     for at, line in before {
       var cells = line.split(',').map(cell => Text(cell))
@@ -523,11 +536,12 @@ test "one leg's sag works on a reversed motor, and changes no other column" with
 test "a lift gets its sag just when the table shows its foot on the ground" with scenarios {
   on_machine(() => {
     program = start()
-    raised = export_after(program, to_sag + "4\ra\t" + "\x1b[C".repeat(4) + "5\r")
+    raised = export_after(program, to_sag + "4\ra\t" + to_angle(:left_middle, :lift) + "5\r")
     expect screen(program).contains("In the air: LM 6 mm.")
     expect lifts(raised[0]) == "1444 1556 1456 1456 1456 1444"
 
-    grounded = export_after(program, "\t" + "\x1b[A".repeat(9) + "10\t")
+    to_tolerance = between(:limb(:lift_sag), :body(:ground_tolerance))
+    grounded = export_after(program, "\t" + to_tolerance + "10\t")
     expect screen(program).lines()[3].contains("●●● ●●●")
     expect lifts(grounded[0]) == "1444 1511 1456 1456 1456 1444"
   })
@@ -632,10 +646,10 @@ test "whatever fails, an export doesn't replace another walk" with scenarios {
 // Types the keys, exports, and returns the line above the line of keys.
 fn message_after(program: HostProcess, keys: Str) -> Text {
   _ = export_after(program, keys)
-  screen(program).lines()[22].trim()
+  message_line(screen(program))
 }
 
-fn make_walk(row_time: Int) -> Text { "g\x1b[A{row_time}\r\r" }
+fn make_walk(row_time: Int) -> Text { "g" + fill(:row_time, "{row_time}") + "\r" }
 
 test "an export says when sag makes the lifts of a walk that's made too fast" with scenarios {
   on_machine(() => {
@@ -656,7 +670,7 @@ test "an export says when sag makes the lifts of a walk that's made too fast" wi
   })
 }
 
-const hurry_row_4 = "\x1b[A\x1b[H90\r"
+const hurry_row_4 = up + home + "90\r"
 
 test "an export names the lift that needs the longest, on the way to row 1 too" with scenarios {
   on_machine(() => {
@@ -664,7 +678,7 @@ test "an export names the lift that needs the longest, on the way to row 1 too" 
     done = "Exported 4 rows to motors.csv"
     expect message_after(program, hurry_row_4 + to_sag + "5\r") == "{done}."
     expect message_after(program, "6\r") == "{done}, but with sag LF lift needs 94 ms in row 4."
-    expect message_after(program, "\x1b[C".repeat(4) + "8\r")
+    expect message_after(program, to_leg(:right_middle) + "8\r")
       == "{done}, but with sag RM lift needs 97 ms in row 4."
     expect screen(program).contains("no trouble")
   })
@@ -673,7 +687,8 @@ test "an export names the lift that needs the longest, on the way to row 1 too" 
 test "an export tells of both trouble and sag, on one line" with scenarios {
   on_machine(() => {
     program = start()
-    expect message_after(program, hurry_row_4 + to_sag + "6\r" + "\x1b[A".repeat(11) + "58\t")
+    to_center = between(:limb(:lift_sag), :body(:weight_x))
+    expect message_after(program, hurry_row_4 + to_sag + "6\r" + to_center + "58\t")
       == "Exported motors.csv with trouble; with sag LF lift needs 94 ms in row 4."
     expect screen(program).count("thin") == 2 and not screen(program).contains("fast")
   })

@@ -236,8 +236,8 @@ test "a copy to the same side isn't mirrored, and its delay goes round" {
 }
 
 test "the copy dialog keeps keys from the table, and Escape closes it" {
-  expect plan_after("c]d5" + right + "\x1b") == Plan.sample()
-  expect not screen_after("c\x1b").contains("Copy a leg")
+  expect plan_after("c]d5" + right + escape) == Plan.sample()
+  expect not screen_after("c" + escape).contains("Copy a leg")
 }
 
 test "a copy that breaks the other leg's limits says so" {
@@ -364,7 +364,7 @@ test "the help fits a small terminal, and keeps keys from the table" {
   expect screen_after("?").contains("thin   it stays inside, but comes less than 5 mm")
   expect screen_after("?").contains("g      make a walk")
   expect plan_after("?d]") == Plan.sample()
-  expect not screen_after("?" + each("\x1b", "\r", "?", "q")).contains("arrows")
+  expect not screen_after("?" + each(escape, "\r", "?", "q")).contains("arrows")
 }
 
 type Columns = Int where 0 <= it <= 140
