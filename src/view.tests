@@ -1,7 +1,8 @@
-// A Session runs the view with no terminal.
+// Moving about, playing, the status line and the help.
+import ./findings
 import ./keystrokes {
   all_keys, backspace, center_at, ctrl_h, down, end, escape, fill, home, left, page_down, page_up,
-  paste_end, paste_start, pasted, printable_ascii, right, to_angle, to_measure, to_sag, up,
+  paste_end, paste_start, pasted, printable_ascii, right, to_angle, to_measure, up,
 }
 import ./motion
 import ./outline_model
@@ -944,37 +945,6 @@ test "a walk that tips is still made, with a warning" {
 test "a walk that's slowed and has trouble says both" {
   screen = screen_after(center_at(70, 0) + "g" + fill(:row_time, "1") + "\r")
   expect screen.contains("Made 8 rows of 74 ms, slowed for the joints, but this walk has trouble.")
-}
-
-fn sags_after(keys: Str) -> List<Int> {
-  plan_after(keys).robot.limbs.map(limb => Int(limb.lift_sag))
-}
-
-test "the lift's sag is below the leg's weight, and is entered like any measure" {
-  lines = screen_after(to_sag).lines().map(line => Text(line))
-  at = lines.find_where(line => line.starts_with("leg weight, g")) else panic("it isn't shown")
-  expect lines[at + 1].starts_with("lift sag, °               0    0    0    0    0    0")
-
-  expect sags_after(to_sag + right + each("4\r", "]]]]][")) == [0, 4, 0, 0, 0, 0]
-  expect sags_after(to_sag + "4\ra") == [4, 4, 4, 4, 4, 4]
-}
-
-test "a sag is a whole number from 0 to 30" {
-  refused = to_sag + each("31\r", "-1\r", "2.5\r", "[")
-  expect plan_after(refused) == Plan.sample()
-  expect screen_after(refused + "u").contains("There's nothing to undo.")
-  expect screen_after(to_sag + "31\r").contains("31 is outside 0 to 30.")
-
-  expect sags_after(to_sag + "30\r") == [30, 0, 0, 0, 0, 0]
-  expect plan_after(to_sag + "30\ru") == Plan.sample()
-}
-
-test "sag changes nothing on the walk's screen, or in a walk that's made" (sags: [robot.Sag; 6]) {
-  plan = each(Plan.sample(), tips_halfway())
-  var sagging = copy plan
-  for leg, sag in sags { sagging.robot.limbs[leg].lift_sag = sag }
-  keys = each("", "t...", "g\r")
-  expect screen_after(keys, sagging, (125, 40)) == screen_after(keys, plan, (125, 40))
 }
 
 test "Ctrl-H erases in a cell and in the form, and with nothing typed changes no cell" {
