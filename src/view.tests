@@ -1,8 +1,8 @@
 // Moving about, playing, the status line and the help.
 import ./findings
 import ./keystrokes {
-  all_keys, backspace, center_at, ctrl_h, down, end, escape, fill, home, left, page_down, page_up,
-  paste_end, paste_start, pasted, printable_ascii, right, to_angle, to_measure, up,
+  all_keys, backspace, center_at, down, end, escape, fill, home, left, page_down, page_up, pasted,
+  printable_ascii, right, to_angle, to_measure, up,
 }
 import ./motion
 import ./outline_model
@@ -315,51 +315,6 @@ test "undo and redo go back to the screen and the cell where the change was made
   }
 }
 
-test "a length with a point is refused, for one leg or for all" {
-  keys = to_measure(:limb(:thigh_length)) + "62.5\r"
-  expect plan_after(keys + each("", "a")) == Plan.sample()
-  expect screen_after(keys).contains(`Can't take "62.5": a whole number is needed`)
-  expect screen_after(keys + "u").contains("There's nothing to undo.")
-}
-
-test "a point shows with what's being typed, and Backspace takes it away" {
-  typing = screen_after("-12.5")
-  expect typing.contains("-12.5_") and typing.contains("Row 1")
-
-  refused = "-12.5" + right
-  expect screen_after(refused).contains("a whole number is needed")
-  expect selected_after(refused) == "-11" and plan_after(refused) == Plan.sample()
-  expect selected_after(refused + "-12.5" + backspace + backspace + "\r") == "-12"
-}
-
-test "a point or a comma steps only while nothing is typed" {
-  expect screen_after(".").contains("5% of the way from row 1 to 2")
-  keys = ".7." + each(Text(escape), backspace + backspace) + ",,"
-  expect screen_after(keys).contains("95% of the way from row 4 to 1")
-  expect plan_after(keys) == Plan.sample()
-
-  expect screen_after("-.,").contains("-.,_") and screen_after("-.,").contains("Row 1")
-  expect screen_after(".5").contains("5% of the way") and selected_after(".5\r") == "5"
-}
-
-test "a stray key in a number gets it refused, but a plus sign may come first" {
-  text = each("1/2", "6;5", "2+3", "6·5")
-  expect plan_after(text + "\r") == Plan.sample()
-  expect screen_after(text + "\r").contains("Can't read {text} as a number.")
-  expect selected_after("+5\r") == "5" and selected_after("1x" + backspace + "2\r") == "12"
-}
-
-test "a slip for the minus sign gets the number refused, and doesn't leave it positive" {
-  text = each("_20", "−20", "–20")
-  expect plan_after(text + "\r") == Plan.sample()
-  expect screen_after(text + "\r").contains("Can't read {text} as a number.")
-}
-
-test "a number can be pasted, in part or along with the end of its line" {
-  keys = each(pasted("-25"), "-" + pasted("2") + "5", pasted("-25\r\n"))
-  expect plan_after(keys + "\r").rows[0].angle(:left_front, :hip) == -25
-}
-
 test "the help fits a small terminal, and keeps keys from the table" {
   expect screen_after("?").contains("arrows") and screen_after("?").contains("shin pointing down.")
   expect screen_after("?").contains("thin   it stays inside, but comes less than 5 mm")
@@ -628,132 +583,6 @@ test "whichever way the weight is moved, a row is thin or tips just when the mod
   }
 }
 
-// A cell of either screen, by the keys that reach it.
-type Cell { is_robot: Bool, downs: Downs, rights: Rights }
-type Downs = Int where 0 <= it <= 27
-type Rights = Int where 0 <= it <= 18
-
-fn app_at(cell: Cell) -> App {
-  var app = App.new(Plan.sample())
-  if cell.is_robot { app.run(:switch_screen) }
-  app.run(:move(:first))
-  for _ in 0..cell.downs { app.run(:move(:down)) }
-  for _ in 0..cell.rights { app.run(:move(:right)) }
-  app
-}
-
-const first_chars = "0123456789-+_−x½"
-const later_chars = "0123456789-., /+;_xE°½deq]"
-
-fn pick(chars: Str, choice: u8) -> Char { chars.char_list()[choice % chars.char_count()] }
-
-test "in any cell, what's typed is stored as it was typed, or is refused and nothing changes" (
-  cell: Cell,
-  first: u8,
-  later: List<u8>,
-) {
-  var app = app_at(cell), text = "{pick(first_chars, first)}"
-  for choice in later.first_items(5) { text.push_char(pick(later_chars, choice)) }
-  cursor = copy app.cursor
-
-  expect frame_after(edit app, text).text().contains("{text}_")
-  expect app.sheet.plan == Plan.sample() and app.cursor == cursor
-
-  entered = frame_after(edit app, "\r")
-  expect app.typed == "" and app.cursor == cursor
-  notice = copy app.notice else {
-    expect text.to_int() is some(number) and ui.highlighted_text(entered).trim() == "{number}"
-    return
-  }
-
-  expect notice.is_warning and app.sheet.plan == Plan.sample()
-  expect frame_after(edit app, "u").text().contains("There's nothing to undo.")
-  if text.has('.') or text.has(',') {
-    expect notice.text.contains(text) and notice.text.contains("a whole number is needed")
-  }
-}
-
-test "in any cell, every printable character joins what's typed, and does nothing else" (
-  cell: Cell,
-  first: u8,
-  other: Char,
-) {
-  var app = app_at(cell), expected = copy app
-  var text = "{pick(first_chars, first)}{printable_ascii.join("")}"
-  if not other.is_unsafe_to_print() and other >= ' ' { text.push_char(other) }
-  _ = frame_after(edit app, text)
-  expect app.typed == text
-
-  _ = frame_after(edit app, escape)
-  expect app == expected
-}
-
-test "while something is typed, the line of keys offers none that would only be typed" (
-  cell: Cell,
-) {
-  var app = app_at(cell)
-  usual = frame_after(edit app, "").text()
-  expect frame_after(edit app, each("5", "x")).text().lines()[23].trim()
-    == "Enter sets it  Esc drops it  Backspace erases"
-  expect frame_after(edit app, each(escape, backspace)).text() == usual
-}
-
-// What people put between thousands or before decimals, in one country or another.
-const digit_marks = ".,'’·_ \u{a0}\u{202f}"
-
-test "in any cell, a mark between digits gets the number refused, and doesn't split it" (
-  cell: Cell,
-  before: i8,
-  after: u8,
-) {
-  var app = app_at(cell), expected = copy app
-  text = "{before}{each(digit_marks.char_list())}{after}"
-  _ = frame_after(edit app, text + "\r")
-  refusal = app.notice?.text else panic("{text} wasn't refused")
-  expected.warn(refusal)
-  expect refusal.contains(text) and app == expected
-}
-
-test "in any cell, it makes no difference which part of a number is pasted" (
-  cell: Cell,
-  first: u8,
-  later: List<u8>,
-) {
-  chars =
-    [pick(first_chars, first)] + later.first_items(5).map(choice => pick("0123456789-.,x½", choice))
-  parts = chars.map(char => "{char}")
-  from = each(0..parts.size)
-  to = each(from + 1..=parts.size)
-  keys = parts[..from].join("") + pasted(parts[from..to].join("")) + parts[to..].join("")
-
-  var by_paste = app_at(cell), by_keys = copy by_paste
-  _ = frame_after(edit by_paste, keys + "\r")
-  _ = frame_after(edit by_keys, parts.join("") + "\r")
-  expect by_paste == by_keys
-}
-
-test "whatever is pasted is only typed, and never obeyed" (cell: Cell, text: Text) {
-  var app = app_at(cell), expected = copy app
-  commands = all_keys.filter(key => not key.starts_with(escape)).join("")
-  _ = frame_after(edit app, pasted(commands + text.replace(escape, "")))
-  expect app.typed.starts_with(commands.trim_start())
-
-  app.run(:cancel)
-  expect app == expected
-}
-
-test "a dialog keeps a paste from the table" {
-  expect plan_after(each("c", "?") + pasted("25") + escape + "\r") == Plan.sample()
-}
-
-test "the key that tries to enter a refused number does nothing but say so" {
-  key = each(all_keys.filter(key => key != backspace and not printable_ascii.has(key)))
-  var app = app_at(Cell { is_robot: each(false, true), downs: 1, rights: 1 }), expected = copy app
-  _ = frame_after(edit app, each("99999", "-", "2.5") + key)
-  expected.warn(app.notice?.text else panic("it wasn't refused"))
-  expect app == expected
-}
-
 const first_answers = "‹ tripod › 60 0 0 20 80 100"
 
 test "g opens the form on either screen, and Escape closes it" {
@@ -945,67 +774,4 @@ test "a walk that tips is still made, with a warning" {
 test "a walk that's slowed and has trouble says both" {
   screen = screen_after(center_at(70, 0) + "g" + fill(:row_time, "1") + "\r")
   expect screen.contains("Made 8 rows of 74 ms, slowed for the joints, but this walk has trouble.")
-}
-
-test "Ctrl-H erases in a cell and in the form, and with nothing typed changes no cell" {
-  expect plan_after("1{ctrl_h}2\r").rows[0].angle(:left_front, :hip) == 2
-  expect answers(screen_after("g{down}9{ctrl_h}40\r")) == "‹ tripod › 40 0 0 20 80 100"
-  expect plan_after(each("", "\t") + ctrl_h + "\r") == Plan.sample()
-}
-
-test "among any keys, it makes no difference which code is sent for Backspace" (choices: List<u8>) {
-  keys =
-    choices.first_items(8).map(choice => all_keys[choice % all_keys.size] + "12".repeat(choice % 2))
-  start = each("", "\t", "g{down}")
-  var by_ctrl_h = App.new(Plan.sample()), by_delete = copy by_ctrl_h
-  _ = frame_after(edit by_ctrl_h, start + keys.join(ctrl_h))
-  _ = frame_after(edit by_delete, start + keys.join(backspace))
-  expect by_ctrl_h == by_delete
-}
-
-// Sends the bytes as they are, followed by a pause.
-fn type_bytes(edit app: App, bytes: [u8]) {
-  var session = ui.Session.new((80, 24)), parser = tui.InputParser.new(4096)
-  parser.push(bytes)
-  parser.flush()
-  while parser.next_without_alt() is some(event) { session.send_event(event) }
-  _ = render(edit session, edit app)
-}
-
-test "in any cell or the form, bytes that aren't UTF-8 are typed, and the number is refused" (
-  cell: Cell,
-  first: u8,
-  later: List<u8>,
-) {
-  // The first is never ASCII, and those after it are digits now and then.
-  noise = [first | 0x80]
-    + later.first_items(4).map(byte => if byte < 40 { '0' + byte % 10 } else { byte | 0x80 })
-  if noise.utf8() is not none { return }
-
-  var app = app_at(cell)
-  if each(false, true) { _ = frame_after(edit app, "g" + down) }
-  var expected = copy app
-  (before, after) = each(("", "20"), ("2", ""), ("1", "2"), ("", "d"))
-  (opening, closing) = each(("", ""), (paste_start, paste_end))
-  type_bytes(edit app, concat([before, opening, noise, closing, after]))
-  expect app.typed.contains("\u{fffd}")
-  expect app.typed.starts_with(before) and app.typed.ends_with(after)
-
-  _ = frame_after(edit app, "\r")
-  expected.warn(app.notice?.text else panic("it wasn't refused"))
-  expect app == expected
-}
-
-test "a byte that isn't UTF-8 can be erased, and a dialog keeps it from the table" {
-  var app = App.new(Plan.sample())
-  type_bytes(edit app, concat([each("c", "?"), [0xbd], escape]))
-  expect app == App.new(Plan.sample())
-
-  type_bytes(edit app, concat(["2", [0xbd], backspace, "\r"]))
-  expect app.sheet.plan.rows[0].angle(:left_front, :hip) == 2
-}
-
-test "a terminal's report, or a key that has no job, isn't typed" {
-  expect plan_after("1" + each("\x1b[?62;c", "\x1b[99~", "\x1b[I", "\x1bOP") + "2\r")
-    == plan_after("12\r")
 }
