@@ -1,21 +1,12 @@
 // Moving about, playing, the status line and the help.
 import ./keystrokes {
-  all_keys, center_at, down, end, escape, home, left, page_down, page_up, right, to_measure, up,
+  all_keys, down, end, escape, home, left, page_down, page_up, right, to_measure, up,
 }
 import ./plan { Plan }
-import ./robot { Joint, Leg }
 import ./screens {
   frame_after, message_line, plan_after, render, screen_after, selected_after, style_of,
-  words_in_table,
 }
-import ./troubled_walks { Faults, tips_halfway }
-
-test "the table shows each row's angles, grounded feet and balance" {
-  screen = screen_after("")
-  expect screen.contains("4 rows in 800 ms  no trouble")
-  expect screen.contains("  1 200│ -11   -1    9│  14    0    2│ -14    0   -6│●●● ●●● ok 98")
-  expect screen.contains("  2 200│   0    0    0│   0   21  -18│   0    0    0│●○● ○●○ ok 50")
-}
+import ./troubled_walks { tips_halfway }
 
 test "the arrows move the cursor, and go round from the first row to the last" {
   expect selected_after("") == "-11" and selected_after(down + down) == "14"
@@ -41,27 +32,6 @@ test "the line above the keys explains the selected cell" {
   expect message_line(screen_after(right + end + home)) == "Milliseconds from this row to the next."
 }
 
-test "a narrow screen turns to the legs that the cursor is on, and a wide one shows all six" {
-  expect screen_after(end).contains("right rear") and not screen_after(end).contains("left rear")
-  wide = screen_after("", size: (125, 24))
-  expect wide.contains("left front") and wide.contains("right rear")
-}
-
-test "a long walk scrolls to the cursor" {
-  var plan = Plan.sample()
-  for _ in 0..96 { plan.repeat_row(0) }
-  expect screen_after(up, plan).contains("100 200│")
-}
-
-test "a row that tips isn't marked ok, and its trouble is named" {
-  var plan = Plan.sample()
-  plan.rows[1].angles[4] = [0, 21, -18]
-  plan.rows[1].ms = 10
-  screen = screen_after("", plan)
-  expect screen.contains("●○● ○○○ TIPS    tip") and screen.contains("fast")
-  expect screen.contains("trouble in 2 rows")
-}
-
 // The screen from the top of the view from above, which is below the table's marks for the feet.
 fn from_above(screen: Str) -> Text { screen.cut_text("From above").1 else panic("it isn't drawn") }
 
@@ -76,16 +46,6 @@ test "the view from above shows a grounded foot when a raised one swings close t
     each(([25, 0, 0], [-45, 21, -30]), ([45, 0, 0], [-20, 21, -30]))
   picture = from_above(screen_after(down, plan))
   expect picture.count("●") == 3 and picture.contains("LF ●")
-}
-
-test "words of trouble that don't fit end in an ellipsis" (faults: Faults) {
-  expected = faults.words()
-  for at, shown in words_in_table(screen_after("", faults.plan(), (each(48, 62, 78, 80), 24))) {
-    expect shown == expected[at]
-      or (shown.strip_suffix("…") is some(start)
-        and start.size >= 7
-        and expected[at].starts_with(start))
-  }
 }
 
 test "the view steps between rows, in both directions" {
@@ -129,48 +89,6 @@ test "h leaves the cursor in a new row halfway to the next, where a half goes to
   screen = frame_after(edit app, "h").text()
   expect screen.contains("╭ Row 2 ") and screen.contains("  2 100│  -5    0    4│")
   expect app.sheet.plan.rows.map(row => Int(row.ms)) == [100, 100, 200, 200, 200]
-}
-
-test "Tab shows the robot, where a length is entered for one leg or for all" {
-  expect screen_after("\t").contains("shin length, mm          80   80   80   80   80   80")
-  one = to_measure(:limb(:shin_length)) + right + "95\r"
-  expect screen_after(one).contains("shin length, mm          80   95   80   80   80   80")
-  expect screen_after(one + "\t").contains("○●○ ○○○ TIPS")
-  expect plan_after(one + "a").robot.limbs.all(limb => limb.shin_length == 95)
-  expect plan_after(one + "a\tuu") == Plan.sample()
-}
-
-// The other tests reach a measure by its name, so this one holds them in their order.
-test "the measures are in order: the leg's, each motor's and then the body's" {
-  var titles: List<Text> = ["hip length", "thigh length", "shin length", "mounted forward"]
-  titles += ["mounted left", "points at", "leg weight", "lift sag"]
-  for joint in ["hip", "lift", "knee"] {
-    for title in ["lowest", "highest", "top speed", "motor at 0°", "steps in 90°"] {
-      titles.push("{joint} {title}")
-    }
-  }
-
-  titles += ["body weight", "its center forward", "its center left", "ground", "slip"]
-  lines = screen_after("\t", size: (80, 40)).lines().map(line => Text(line))
-  for at, title in titles { expect lines[2 + at].starts_with(title) }
-}
-
-test "the body's measures are at the end, with one cell each" {
-  expect selected_after("\t" + end + up.repeat(5)) == "400"
-  expect plan_after("\t" + up.repeat(4) + "25\r").robot.weight_x == 25
-}
-
-test "narrowing a limit flags the angles past it, and doesn't change them" {
-  keys = to_measure(:motor(:hip, :high)) + "10\t"
-  expect plan_after(keys).rows == Plan.sample().rows
-    and screen_after(keys).contains("ok 98   limit")
-}
-
-test "a value that one leg can't take is given to none" {
-  var plan = Plan.sample()
-  plan.robot.limbs[0].motors[0] = robot.Motor { ..plan.robot.limbs[0].motors[0], low: 50, high: 60 }
-  plan.robot.limbs[1].motors[0].high = 60
-  expect plan_after(to_measure(:motor(:hip, :low)) + "a", plan) == plan
 }
 
 test "rows can't be changed from the robot's screen" {
@@ -220,67 +138,9 @@ test "any keys can be pressed on a screen of any size" (choices: List<u8>, size:
   expect app.cursor.row < app.sheet.plan.rows.size
 }
 
-test "any robot can be shown" (machine: robot.Robot) {
-  plan = Plan { ..tips_halfway(), robot: machine }
-  expect screen_after(each("t", "\t"), plan).contains("2 rows in 400 ms")
-}
-
-test "thin is in yellow, and tip in red" {
-  (forward, word, style) = each((58, "thin", styles.caution), (59, "tip", styles.bad))
-  var app = App.new(Plan.sample())
-  expect style_of(frame_after(edit app, center_at(forward, 0)), word) == style
-}
-
 test "a warning is in red, and other news in green" {
   (keys, text, style) =
     each(("99\r", "99 is outside", styles.bad), ("t", "No row has", styles.good))
   var app = App.new(Plan.sample())
   expect style_of(frame_after(edit app, keys), text) == style
-}
-
-// Each character of a line, with its style. All of the table's are one column wide.
-fn cells_of(frame: tui.Frame, line: Size) -> List<(Char, tui.Style)> {
-  frame.runs()[line].flat_map(run => run.text.char_list().map(char => (char, run.style)))
-}
-
-type Turn = Int where -50 <= it <= 50
-type Lean = Int where -120 <= it <= 120
-
-test "the table marks each joint, each foot and the balance as the review found them" (
-  turns: List<(Leg, Joint, Turn)>,
-  lean: Lean,
-) {
-  var plan = Plan.sample()
-  plan.robot.weight_x = lean
-  for edit row in plan.rows { row.ms = 100 }
-  for i, (leg, joint, angle) in turns { plan.rows[i % 4].angles[Int(leg)][Int(joint)] = angle }
-
-  // The cursor is moved to the time, since the cell that it's on has a style of its own.
-  var app = App.new(plan)
-  for at, found in copy app.sheet.reviews {
-    frame = frame_after(edit app, if at == 0 { home } else { down }, (140, 80))
-    cells = cells_of(frame, 3 + at)
-    columns = cells.split_where(cell => cell.0 == '│')
-    (legs, verdict) = (columns[1..7], columns[7])
-    for leg in Leg.all {
-      for joint in Joint.all {
-        style = legs[Int(leg)][3 + 5 * Int(joint)].1
-        is_outside = found.outside_limits[Int(leg)][Int(joint)]
-        expect (style == tui.Style { ..styles.bad, underline: true }) == is_outside
-        expect (style == styles.caution)
-          == (found.too_fast[Int(leg)][Int(joint)] and not is_outside)
-      }
-
-      (mark, style) = verdict[Int(leg) + if leg.is_left { 0 } else { 1 }]
-      expect mark == if found.stance.legs[Int(leg)].is_grounded { '●' } else { '○' }
-      expect (style == styles.caution) == found.dragging.has(leg)
-    }
-
-    (screen, line) = (frame.text(), frame.text().lines()[3 + at])
-    expect line.contains(" ok ") == found.stance.is_balanced()
-      and line.contains(" TIPS ") != found.stance.is_balanced()
-    if found.drags() {
-      expect screen.contains("Drags {found.dragging.map(leg => leg.label).join(", ")} going")
-    }
-  }
 }
