@@ -6,13 +6,12 @@ import file_details { resolve_link }
 import io
 import json
 import screen_io { ScreenIo }
-import tasks
 import terminal
 import extra/term_ui as ui
-import extra/tui
 import ./app { App }
 import ./held_output { Held, Holding }
 import ./plan { Plan }
+import ./saving { NotSaved, Work }
 import ./storage { PlanFile }
 import ./view
 
@@ -27,52 +26,7 @@ Options is cli.Cli { file as "FILE", out as "--out CSV" }
 // Only these two write files.
 claim never uses files except [files.read, PlanFile.save, write_export]
 
-// How long the program has to finish after a signal such as SIGTERM.
-const time_to_stop = 5s
-const save_interval = 250ms
-
-// `save_due` is when an unsaved change has waited long enough, even if keys are still waiting.
-type State { app: App, file: PlanFile, save_due: MonotonicTime }
 type Failure { message: LogLine }
-
-// Editing goes on after a save fails, and it's tried again.
-fn try_to_save(options: Options, edit state: State) {
-  claim if PlanFile.save failed _ { state.app.save_trouble is not none }
-
-  state.app.save_trouble = none
-  state.file.save(options.file.path(), state.app.sheet.plan) catch e {
-    state.app.save_trouble = "Not saved: {e}"
-  }
-
-  state.save_due = Clock.monotonic() + save_interval
-}
-
-fn autosave(options: Options, edit state: State) {
-  claim if PlanFile.save failed _ { state.app.save_trouble is not none }
-
-  if state.file.is_behind(state.app.sheet.plan) and ui.every("save", save_interval) {
-    try_to_save(options, edit state)
-  }
-}
-
-// The event loop handles all the keys that have arrived before it looks at a signal or a timer,
-// which can take minutes. So this looks before each key. It returns true to drop the key.
-fn before_key(options: Options, edit state: State, event: tui.Event) -> Bool {
-  if not tasks.yield_now() {
-    ui.quit()
-    return true
-  }
-
-  // No timer runs while the program is suspended.
-  is_suspending = event is :key(:char('z'), :ctrl)
-  if not state.file.is_behind(state.app.sheet.plan) {
-    state.save_due = Clock.monotonic() + save_interval
-  } else if is_suspending or Clock.monotonic() >= state.save_due {
-    try_to_save(options, edit state)
-  }
-
-  false
-}
 
 // Whether a save to `out` would land on the walk's file, which may not have been created yet.
 fn would_replace(out: Path, walk: Path) -> Bool {
@@ -119,72 +73,70 @@ fn write_export(options: Options, edit app: App) {
   app.report_export(out.display())
 }
 
-fn run_view(options: Options, edit state: State) -> ui.Ending {
+fn run_view(options: Options, edit work: Work) -> ui.Ending {
   screen_options = ui.Options { uses_mouse: false, uses_alt: false }
-  ui.run(edit state, screen_options, (edit draft, edit provider) => with ui.View = edit provider {
-    ui.intercept_keys(event => before_key(options, edit draft, event))
+  ui.run(edit work, screen_options, (edit draft, edit provider) => with ui.View = edit provider {
     view.show(edit draft.app)
     write_export(options, edit draft.app)
-    autosave(options, edit draft)
+    draft.keep_saved(options.file.path())
   })
 }
 
 // Takes over the terminal, runs the view until it ends, and then puts the terminal back.
-fn run_on_screen(options: Options, edit state: State) -> ui.Ending {
-  (ending, received) = terminal.full_screen(time_to_stop, screen => with ScreenIo = screen.io() {
-    with Held = held_output.Output {} {
-      loop_ending = with ScreenIo = Holding {} { run_view(options, edit state) }
-
-      // Putting a stalled terminal back can take all the time that a signal leaves.
-      as_cleanup(() => try_to_save(options, edit state))
-      held_output.flush()
-      loop_ending
-    }
-  })
+fn run_on_screen(options: Options, edit work: Work) -> ui.Ending {
+  (ending, received) = terminal.full_screen(
+    saving.time_after_signal,
+    screen => with ScreenIo = screen.io() {
+      with Held = held_output.Output {} {
+        loop_ending = with ScreenIo = Holding {} { run_view(options, edit work) }
+        work.save_as_screen_closes(options.file.path())
+        held_output.flush()
+        loop_ending
+      }
+    },
+  )
 
   // If a signal stopped the program, it exits by that signal once main has returned.
   if received is some(signal) { Signals.exit_with_signal(signal) }
   ending
 }
 
-fn save_or_print(path: Path, edit state: State) {
-  claim if succeeds { not state.file.is_behind(state.app.sheet.plan) } else { Console.print called }
-  claim before Console.print(text) { json.means(text, old state.app.sheet.plan) }
-
-  state.file.save(path, state.app.sheet.plan) catch e {
-    Console.print(json.encode(state.app.sheet.plan))
-    fail Failure { message: "can't save your work, so it's printed above: {e}" }
-  }
-}
-
 fn run(options: Options) -> ui.Ending {
   // However the screen ends, the work is saved afterward, and a clean exit means that it was.
-  claim after run_on_screen(_, _) returned _ { save_or_print called }
-  claim after run_on_screen(_, _) failed _ { save_or_print called }
-  claim if succeeds { save_or_print returned _ }
+  claim after run_on_screen(_, _) returned _ { Work.save_or_print called }
+  claim after run_on_screen(_, _) failed _ { Work.save_or_print called }
+  claim if succeeds { Work.save_or_print returned _ }
 
   path = options.file.path()
   (plan, file) = storage.open(path) catch e {
     fail Failure { message: "can't read {options.file}: {e}" }
   }
 
-  var state = State { app: App.new(plan), file, save_due: Clock.monotonic() }
+  var work = Work.new(App.new(plan), file)
   if file.is_new() {
-    state.app.inform("This is a sample. Press Tab to enter your own robot.")
+    work.app.inform("This is a sample. Press Tab to enter your own robot.")
   }
 
-  ending = run_on_screen(options, edit state) catch e {
-    save_or_print(path, edit state)
+  ending = run_on_screen(options, edit work) catch e {
+    work.save_or_print(path)
     fail Failure { message: "can't use the terminal: {e}" }
   }
 
-  save_or_print(path, edit state)
+  work.save_or_print(path)
   ending
 }
 
 fn main() -> u8 {
   options = cli.read<Options>("gait") catch e { return cli.report(e) }
-  ending = run(options) catch failure { return io.report(1, "gait: {failure.message}") }
+  ending = run(options) catch e {
+    message = match e {
+      Failure(failure) => failure.message
+      NotSaved(failure) => failure.message
+    }
+
+    return io.report(1, "gait: {message}")
+  }
+
   match ending {
     :quit => 0
     :interrupted => 130  // as a shell reports Ctrl-C

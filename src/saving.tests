@@ -1,6 +1,5 @@
 // When the work is saved, and what happens if it can't be.
 import io
-import json
 import server/scenarios { main_host, read_file, start_command, wait, write_file }
 import ./keystrokes { ctrl_c, ctrl_z, up }
 import ./main { finish, on_machine, press, saved_angle, saved_plan, screen, start }
