@@ -9,7 +9,7 @@ import screen_io { ScreenIo }
 import terminal
 import extra/term_ui as ui
 import ./app { App }
-import ./held_output { Held, Holding }
+import ./held_output { DeferringScreen, TextBuffer, Unsent }
 import ./plan { Plan }
 import ./saving { NotSaved, Work }
 import ./storage { PlanFile }
@@ -87,8 +87,8 @@ fn run_on_screen(options: Options, edit work: Work) -> ui.Ending {
   (ending, received) = terminal.full_screen(
     saving.time_after_signal,
     screen => with ScreenIo = screen.io() {
-      with Held = held_output.Output {} {
-        loop_ending = with ScreenIo = Holding {} { run_view(options, edit work) }
+      with Unsent = TextBuffer {} {
+        loop_ending = with ScreenIo = DeferringScreen {} { run_view(options, edit work) }
         work.save_as_screen_closes(options.file.path())
         held_output.flush()
         loop_ending
