@@ -175,18 +175,9 @@ fn App.prepare_export(edit self) {
   }
 
   @exported = export.to_csv(@sheet.plan) catch refusal {
-    export.Refusal { row, leg, joint, angle } = refusal
+    export.Refusal { row, leg, joint, .. } = refusal
     @cursor = Cursor { ..@cursor, screen: :walk, row, percent: 0, column: :angle(leg, joint) }
-    motor = @sheet.plan.robot.motor(leg, joint)
-    problem = if @sheet.reviews[row].outside_limits[Int(leg)][Int(joint)] {
-      "is outside its limits in row {row + 1}"
-    } else if not motor.allows(angle) {
-      "would need {angle}° with sag in row {row + 1}, outside {motor.low}° to {motor.high}°"
-    } else {
-      "has no whole motor position between its limits"
-    }
-
-    fail Refused { reason: "Not exported: {leg.label} {joint.name} {problem}." }
+    fail Refused { reason: "Not exported: {refusal.reason(@sheet.plan.robot)}." }
   }
 }
 

@@ -5,7 +5,7 @@ import csv
 import system
 import ./motion { stance_during }
 import ./plan { Plan }
-import ./robot { Joint, Leg, Motor, per_joint, per_leg }
+import ./robot { Joint, Leg, Motor, Robot, per_joint, per_leg }
 
 // Where the motor would be at this angle if it could stop between steps, in 90ths of a step.
 spec fn exact(motor: Motor, angle: Int) -> Int { motor.zero * 90 + angle * motor.quarter_turn }
@@ -75,8 +75,25 @@ spec fn can_be_sent(plan: Plan, at: Int, leg: Int, joint: Int) -> Bool {
     and motor.low <= plan.rows[at].angles[leg][joint] <= motor.high
 }
 
-// The first joint that has no position, and the angle that its motor would have been sent to.
-pub data Refusal { row: Size, leg: Leg, joint: Joint, angle: Int }
+pub type Problem =
+  | outside_limits  // as the angle is in the table
+  | past_limit_with_sag(needed: Int)
+  | no_whole_position  // no step of the motor is between its limits
+
+// The first joint that has no position, and why.
+pub data Refusal { row: Size, leg: Leg, joint: Joint, problem: Problem }
+
+pub fn Refusal.reason(self, robot: Robot) -> Text {
+  (name, motor) = ("{@leg.label} {@joint.name}", robot.motor(@leg, @joint))
+  match @problem {
+    :outside_limits => "{name} is outside its limits in row {@row + 1}"
+    :past_limit_with_sag(needed) => {
+      limits = "{motor.low}° to {motor.high}°"
+      "{name} would need {needed}° with sag in row {@row + 1}, outside {limits}"
+    }
+    :no_whole_position => "{name} has no whole motor position between its limits"
+  }
+}
 
 spec fn has_positions(plan: Plan, at: Int) -> Bool {
   every leg in 0..6, joint in 0..3 { can_be_sent(plan, at, leg, joint) }
@@ -87,10 +104,22 @@ pub spec fn can_be_exported(plan: Plan) -> Bool {
 }
 
 spec fn is_justified(refusal: Refusal, plan: Plan) -> Bool {
-  Refusal { row, leg, joint, angle } = refusal
+  Refusal { row, leg, joint, problem } = refusal
   row < plan.rows.size
     and not can_be_sent(plan, row, Int(leg), Int(joint))
-    and angle == sent_angle(plan, row, Int(leg), Int(joint))
+    and is_problem_of(problem, plan, row, Int(leg), Int(joint))
+}
+
+spec fn is_problem_of(problem: Problem, plan: Plan, at: Int, leg: Int, joint: Int) -> Bool {
+  motor = plan.robot.limbs[leg].motors[joint]
+  sent = sent_angle(plan, at, leg, joint)
+  is_table_within = motor.low <= plan.rows[at].angles[leg][joint] <= motor.high
+  is_sent_within = motor.low <= sent <= motor.high
+  match problem {
+    :outside_limits => not is_table_within
+    :past_limit_with_sag(needed) => is_table_within and not is_sent_within and needed == sent
+    :no_whole_position => is_table_within and is_sent_within and not has_position(motor, sent)
+  }
 }
 
 type Positions = [[Int; 3]; 6]
@@ -129,14 +158,21 @@ fn row_positions(plan: Plan, at: Size) -> Positions {
   var found = [[0; 3]; 6]
   for leg, limb in plan.robot.limbs {
     for joint, motor in limb.motors {
-      (wanted, angle) = (plan.rows[at].angles[leg][joint], sent[leg][joint])
-      refusal = Refusal { row: at, leg: Leg.all[leg], joint: Joint.all[joint], angle }
-      if not motor.allows(wanted) { fail refusal }
-      found[leg][joint] = position(motor, angle) else fail refusal
+      wanted = plan.rows[at].angles[leg][joint]
+      found[leg][joint] = joint_position(motor, wanted, sent[leg][joint]) catch problem {
+        fail Refusal { row: at, leg: Leg.all[leg], joint: Joint.all[joint], problem }
+      }
     }
   }
 
   found
+}
+
+// `wanted` is the angle in the table, and `sent` has any sag taken off.
+fn joint_position(motor: Motor, wanted: Int, sent: Int) -> Int {
+  if not motor.allows(wanted) { fail Problem.outside_limits }
+  if not motor.allows(sent) { fail Problem.past_limit_with_sag(sent) }
+  position(motor, sent) else fail Problem.no_whole_position
 }
 
 // Read as CSV, the text has a heading, and then a line for each row of the walk in turn.

@@ -38,7 +38,12 @@ test "the file has a heading and a line for each row" {
 test "an angle outside its limits stops the export, which says where" {
   var plan = Plan.sample()
   plan.rows[2].angles[4][1] = 76
-  expect to_csv(plan) fails Refusal { row: 2, leg: :right_middle, joint: :lift, angle: 76 }
+  expect to_csv(plan) fails Refusal {
+    row: 2,
+    leg: :right_middle,
+    joint: :lift,
+    problem: :outside_limits,
+  }
 }
 
 test "each number in the file turns its joint to an angle within its limits" (
@@ -81,21 +86,41 @@ test "sag can take a lift to its lowest angle, but not past it" {
   // That limit is at 1444.4.
   expect to_csv(plan).lines()[1].starts_with("200,1378,1445,")
   plan.robot.limbs[0].motors[1].low = -4
-  expect to_csv(plan) fails Refusal { row: 0, leg: :left_front, joint: :lift, angle: -5 }
+  expect to_csv(plan) fails Refusal {
+    row: 0,
+    leg: :left_front,
+    joint: :lift,
+    problem: :past_limit_with_sag(-5),
+  }
 }
 
 test "sag doesn't let through a lift that the table has above its limit" {
   var plan = sagging(4)
   plan.rows = [plan.rows[0]]
   plan.robot.limbs[1].motors[1].high = -1
-  expect to_csv(plan) fails Refusal { row: 0, leg: :left_middle, joint: :lift, angle: -4 }
+  expect to_csv(plan) fails Refusal {
+    row: 0,
+    leg: :left_middle,
+    joint: :lift,
+    problem: :outside_limits,
+  }
 }
 
 test "sag can't take a lift past half a turn" {
   var plan = sagging(30)
   plan.rows[0].angles = [[0, -170, 170]; 6]
   for edit limb in plan.robot.limbs { limb.motors = [Motor { ..servo(), low: -180, high: 180 }; 3] }
-  expect to_csv(plan) fails Refusal { row: 0, leg: :left_front, joint: :lift, angle: -200 }
+  expect to_csv(plan) fails Refusal {
+    row: 0,
+    leg: :left_front,
+    joint: :lift,
+    problem: :past_limit_with_sag(-200),
+  }
+}
+
+fn refusal_of(plan: Plan) -> Refusal? {
+  _ = to_csv(plan) catch refusal { return refusal }
+  none
 }
 
 type Lift = Int where -60 <= it <= 60
@@ -121,7 +146,9 @@ test "an export with sag is that of a walk whose grounded lifts were lowered by 
   }
 
   expected = to_csv(by_hand) catch refusal {
-    expect to_csv(plan) fails Refusal { row: 2, joint: :lift, .. } and refusal.angle < -60
+    needed = by_hand.rows[2].angle(refusal.leg, :lift)
+    expect needed < -60 and refusal.row == 2 and refusal.joint is :lift
+    expect refusal_of(plan) == Refusal { ..refusal, problem: :past_limit_with_sag(needed) }
     return
   }
 
