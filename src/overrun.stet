@@ -80,7 +80,3 @@ pub fn worst(sheet: Sheet) -> Overrun? {
 
   found
 }
-
-pub fn Overrun.words(self) -> Text {
-  "with sag {@leg.label} lift needs {@ms} ms in row {@row + 1}."
-}
