@@ -1,13 +1,9 @@
 // Where an export is written, and which files it may replace.
-import file_details
-import io
-import json
 import server/scenarios { read_file, run_command, start_command, wait, write_file }
 import ./main {
   export_after, exported_rows, finish, on_machine, press, saved_angle, saved_before_sag, screen,
   start,
 }
-import ./plan { Plan }
 import ./screens { message_line }
 
 fn make_link(at: Path, target: Path) {

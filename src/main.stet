@@ -2,15 +2,13 @@
 //
 // Edits the walk of a six-legged robot on the terminal, and saves it in FILE as it changes.
 import cli
-import file_details { resolve_link }
 import io
-import json
 import screen_io { ScreenIo }
 import terminal
 import extra/term_ui as ui
 import ./app { App }
+import ./export_file
 import ./held_output { DeferringScreen, TextBuffer, Unsent }
-import ./plan { Plan }
 import ./saving { NotSaved, Work }
 import ./storage { PlanFile }
 import ./view
@@ -24,61 +22,18 @@ data Options {
 Options is cli.Cli { file as "FILE", out as "--out CSV" }
 
 // Only these two write files.
-claim never uses files except [files.read, PlanFile.save, write_export]
+claim never uses files except [files.read, PlanFile.save, export_file.write_pending]
 
 type Failure { message: LogLine }
 
-// Whether a save to `out` would land on the walk's file, which may not have been created yet.
-fn would_replace(out: Path, walk: Path) -> Bool {
-  if io.stat(walk) is not none { return io.is_same_file(out, walk) }
-
-  // `is_within` can compare missing files, but doesn't follow a link to one.
-  io.is_within(resolve_link(out), resolve_link(walk))
-}
-
-fn write_export(options: Options, edit app: App) {
-  claim never uses files except [files.read, io.save]
-
-  // The text is written as it was given, and the user hears of an export only once it's saved.
-  claim before io.save(_, bytes, _) {
-    last App.take_export returned some(text) and bytes == text.bytes
-  }
-
-  claim before App.report_export(_, _) { io.save returned _ }
-
-  // A file is replaced only if it has been read, and what it holds doesn't open as a walk.
-  claim before io.save(target, _, _) {
-    (last io.stat(target) returned found and found?.kind != :file)
-      or (last io.read(target, _) returned held and json.decode_saved<Plan>(held) fails)
-  }
-
-  csv = app.take_export() else return
-  out: Path = if options.out is some(file) { file.path() } else { "motors.csv" }
-  {
-    if would_replace(out, options.file.path()) {
-      return app.warn(
-        "Not exported: that would overwrite the walk. Choose another file with --out."
-      )
-    }
-
-    if storage.holds_walk(out) {
-      return app.warn("Not exported: {out.display()} holds a walk. Choose another file with --out.")
-    }
-
-    io.save(out, csv)
-  } catch e {
-    return app.warn("Not exported: {e}")
-  }
-
-  app.report_export(out.display())
-}
-
 fn run_view(options: Options, edit work: Work) -> ui.Ending {
+  path = options.file.path()
+  out: Path = if options.out is some(file) { file.path() } else { "motors.csv" }
   screen_options = ui.Options { uses_mouse: false, uses_alt: false }
   ui.run(edit work, screen_options, (edit draft, edit provider) => with ui.View = edit provider {
     view.show(edit draft.app)
-    write_export(options, edit draft.app)
-    draft.keep_saved(options.file.path())
+    export_file.write_pending(edit draft.app, out, open_walk: path)
+    draft.keep_saved(path)
   })
 }
 

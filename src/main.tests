@@ -1,9 +1,11 @@
 // Runs the real main on a simulated machine, where waiting takes no time. Other files' tests use
 // these helpers too.
+import json
 import extra/tui
 import server/scenarios {
   HostProcess, becomes_true, read_file, run_command, start_command, wait, write_file,
 }
+import ./plan { Plan }
 
 pub fn screen(program: HostProcess) -> Text {
   var pane = tui.Pane.new(80, 24, 0)

@@ -28,15 +28,6 @@ pub fn open(path: Path) -> (Plan, PlanFile) {
   (plan, PlanFile { saved: plan, seen: bytes })
 }
 
-// Whether `open` would find a plan there. It fails if the file can't be read, since it might.
-pub fn holds_walk(path: Path) -> Bool {
-  // Reading a pipe or a device might never end.
-  if io.stat(path)?.kind != :file { return false }
-  bytes = io.read(path)
-  _ = json.decode_saved<Plan>(bytes) catch _ { return false }
-  true
-}
-
 pub fn PlanFile.is_new(self) -> Bool { @seen is none and @written is none }
 
 pub fn PlanFile.is_behind(self, plan: Plan) -> Bool {
