@@ -116,7 +116,7 @@ fn App.make_walk(edit self, gait: Gait) {
 
   slowed = if rows[0].ms > gait.row_ms { ", slowed for the joints" } else { "" }
   done = "Made {rows.size} rows of {rows[0].ms} ms{slowed}"
-  if @sheet.reviews.any(row => row.has_trouble()) {
+  if @sheet.has_trouble() {
     @warn("{done}, but this walk has trouble.")
   } else {
     @inform("{done}.")

@@ -42,7 +42,7 @@ pub fn App.report_export(edit self, file_name: Str) {
   claim overrun.keeps_to_top_speeds(@sheet.plan) or @notice?.is_warning == true
 
   done = "Exported {@sheet.plan.rows.size.with_noun("row", "rows")} to {file_name}"
-  has_trouble = @sheet.reviews.any(row => row.has_trouble())
+  has_trouble = @sheet.has_trouble()
   match overrun.worst(@sheet) {
     // This leaves out the count of rows, to fit 80 columns.
     some(found) if has_trouble => @warn("Exported {file_name} with trouble; {sag_warning(found)}")

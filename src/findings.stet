@@ -1,6 +1,6 @@
 // Says in words what the review found.
 import ./motion { Percent }
-import ./plan { Plan }
+import ./plan { Plan, index_after }
 import ./review { Review, is_any_flagged, is_clear, thin_margin }
 import ./robot { Leg }
 import ./stance { Stance, is_over_its_feet }
@@ -112,8 +112,7 @@ pub fn troubles(plan: Plan, at: Size, found: Review) -> List<Text> {
   }
 
   for (leg, joint) in review.flagged_joints(found.too_fast) {
-    degrees = (next.angle(leg, joint) - row.angle(leg, joint)).abs()
-    needed = (degrees * 1000).ceil_div(plan.robot.motor(leg, joint).top_speed)
+    needed = plan.robot.motor(leg, joint).ms_to_turn(row.angle(leg, joint), next.angle(leg, joint))
     said.push("{leg.label} {joint.name} needs {needed} ms to reach {destination}.")
   }
 
@@ -125,4 +124,4 @@ fn moment(percent: Percent, destination: Str) -> Text {
 }
 
 // The number that the table shows for the row after this one.
-pub fn next_number(plan: Plan, at: Size) -> Int { (at + 1) % plan.rows.size + 1 }
+pub fn next_number(plan: Plan, at: Size) -> Int { index_after(at, plan.rows.size) + 1 }

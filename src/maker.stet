@@ -2,7 +2,7 @@
 part proofs/maker
 
 import ./gait { Gait }
-import ./plan { LegAngles, Milliseconds, Plan, Row }
+import ./plan { LegAngles, Milliseconds, Plan, Row, index_after }
 import ./reach
 import ./review { Review, is_any_flagged }
 import ./robot { Angle, Joint, Leg, Robot }
@@ -106,7 +106,7 @@ fn row_time(robot: Robot, poses: [Angles], asked: Milliseconds) -> Milliseconds 
     // If the time has grown, some move so far needs all of it.
     invariant ms == asked or not keeps_up_until(at, robot, poses, ms - 1)
 
-    ms = max(ms, time_to_move(robot, from, poses[(at + 1) % poses.size]))
+    ms = max(ms, time_to_move(robot, from, poses[index_after(at, poses.size)]))
   }
 
   ms
@@ -160,8 +160,7 @@ fn time_to_move(robot: Robot, from: Angles, to: Angles) -> Milliseconds {
   var ms: Milliseconds = 1
   for leg in 0..6 {
     for joint in 0..3 {
-      degrees = (to[leg][joint] - from[leg][joint]).abs()
-      ms = max(ms, (degrees * 1000).ceil_div(robot.limbs[leg].motors[joint].top_speed))
+      ms = max(ms, robot.limbs[leg].motors[joint].ms_to_turn(from[leg][joint], to[leg][joint]))
     }
   }
 

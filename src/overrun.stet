@@ -3,7 +3,7 @@ part proofs/overrun
 
 import ./export { sent_angle, sent_angles }
 import ./motion { next_row }
-import ./plan { Plan }
+import ./plan { Plan, index_after }
 import ./robot { Joint, Leg }
 import ./review { is_any_flagged }
 import ./sheet { Sheet }
@@ -57,8 +57,8 @@ pub fn worst(sheet: Sheet) -> Overrun? {
 
   var found: Overrun? = none
   for at, row in sheet.plan.rows {
-    (from, to) =
-      (sent_angles(sheet.plan, at), sent_angles(sheet.plan, (at + 1) % sheet.plan.rows.size))
+    next = index_after(at, sheet.plan.rows.size)
+    (from, to) = (sent_angles(sheet.plan, at), sent_angles(sheet.plan, next))
     for leg, limb in sheet.plan.robot.limbs {
       invariant if found is some(named) {
         is_real(named, sheet) and 6 * named.row + Int(named.leg) < 6 * at + leg
@@ -67,9 +67,8 @@ pub fn worst(sheet: Sheet) -> Overrun? {
       invariant every done in 0..at, other in 0..6 { is_covered(found, sheet, done, other) }
       invariant every other in 0..leg { is_covered(found, sheet, at, other) }
 
-      degrees = (to[leg][lift] - from[leg][lift]).abs()
-      ms = (degrees * 1000).ceil_div(limb.motors[lift].top_speed)
-      prove (at + 1) % sheet.plan.rows.size == next_row(sheet.plan, at)
+      ms = limb.motors[lift].ms_to_turn(from[leg][lift], to[leg][lift])
+      prove next == next_row(sheet.plan, at)
       prove ms == ms_needed(sheet.plan, at, leg)
       is_flagged = sheet.reviews[at].too_fast[leg][lift]
       if not is_flagged and ms > row.ms and ms > (found?.ms else 0) {

@@ -18,11 +18,18 @@ pub Plan is Json { is_saved = true }
 
 pub fn Row.angle(self, leg: Leg, joint: Joint) -> Angle { @angles[Int(leg)][Int(joint)] }
 
+// The walk repeats, so the first row comes after the last.
+pub fn index_after(at: Size, row_count: Size) -> Size {
+  require at < row_count
+
+  (at + 1) % row_count
+}
+
 // The row that the robot moves to from this one.
 pub fn Plan.row_after(self, at: Size) -> Row {
   require at < @rows.size
 
-  @rows[(at + 1) % @rows.size]
+  @rows[index_after(at, @rows.size)]
 }
 
 pub fn Plan.cycle_ms(self) -> Int { @rows.sum(row => row.ms) }

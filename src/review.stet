@@ -1,8 +1,8 @@
 // What's wrong with each row, and with the move from it to the next.
 import ./drag
 import ./motion { Percent, next_row, stance_during }
-import ./plan { Plan, Row }
-import ./robot { Joint, Leg, per_joint, per_leg }
+import ./plan { Milliseconds, Plan, Row }
+import ./robot { Angle, Joint, Leg, Motor, per_joint, per_leg }
 import ./stance { Stance, is_over_its_feet, is_well_inside }
 
 // A flag for each joint of each leg.
@@ -126,9 +126,15 @@ fn too_fast(plan: Plan, from: Row, to: Row) -> JointFlags {
   claim flags_speed(result, plan, from, to)
 
   flag_joints((leg, joint) => {
-    degrees = (to.angles[leg][joint] - from.angles[leg][joint]).abs()
-    degrees * 1000 > plan.robot.limbs[leg].motors[joint].top_speed * from.ms
+    motor = plan.robot.limbs[leg].motors[joint]
+    falls_short(motor, from.angles[leg][joint], to.angles[leg][joint], from.ms)
   })
+}
+
+fn falls_short(motor: Motor, from: Angle, to: Angle, ms: Milliseconds) -> Bool {
+  claim result == ((to - from).abs() * 1000 > motor.top_speed * ms)
+
+  motor.ms_to_turn(from, to) > ms
 }
 
 inline fn flag_joints(is_flagged: fn(Size, Size) -> Bool) -> JointFlags {

@@ -87,6 +87,11 @@ pub fn Robot.motor(self, leg: Leg, joint: Joint) -> Motor { @limbs[Int(leg)].mot
 
 pub fn Motor.allows(self, angle: Int) -> Bool { @low <= angle <= @high }
 
+// The least whole time in which the motor gets from one angle to the other.
+pub fn Motor.ms_to_turn(self, from: Int, to: Int) -> Int {
+  ((to - from).abs() * 1000).ceil_div(@top_speed)
+}
+
 // A small kit with ordinary servos, which a new file starts with.
 pub fn Robot.sample() -> Robot {
   Robot {

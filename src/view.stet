@@ -164,7 +164,7 @@ fn walk_form_command(key: Key, is_typing: Bool) -> Command? {
 
 fn title_line(app: App) {
   plan = app.sheet.plan
-  style = if app.sheet.reviews.any(row => row.has_trouble()) { styles.bad } else { styles.good }
+  style = if app.sheet.has_trouble() { styles.bad } else { styles.good }
   ui.row(gap: 2, () => {
     ui.label(if app.cursor.screen is :walk { "Walk" } else { "Robot" }, style: styles.heading)
     ui.label("{plan.rows.size.with_noun("row", "rows")} in {plan.cycle_ms()} ms")
