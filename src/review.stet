@@ -25,49 +25,33 @@ pub data Review {
   outside_limits: JointFlags,
 }
 
-// Returns a review of each row.
 pub fn review(plan: Plan) -> List<Review> {
+  // Each row gets a review, which has its own pose.
   claim result.size == plan.rows.size
   claim every at in 0..plan.rows.size { identical(result[at].stance, stance_during(plan, at, 0)) }
+
+  // Balance. A row that isn't said to tip is balanced at each hundredth of the way to the next, and
+  // one that isn't thin either has the weight well inside all that way.
+  claim every at in 0..plan.rows.size { is_balance_of(result[at].balance, plan, at) }
   claim every row in result {
     (row.balance is not :tips(0)) == is_over_its_feet(row.stance)
   }
 
-  claim every at in 0..plan.rows.size - 1 {
-    flags_speed(result[at].too_fast, plan, plan.rows[at], plan.rows[at + 1])
-  }
-
-  // The walk repeats, so the last row has to get back to the first in time.
-  claim flags_speed(
-    result[result.size - 1].too_fast,
-    plan,
-    plan.rows[plan.rows.size - 1],
-    plan.rows[0],
-  )
-
-  // A row that isn't said to tip is balanced at each hundredth of the way to the next.
   claim every at in 0..plan.rows.size {
     result[at].tips()
       == any percent in 0..100 { not stance_during(plan, at, percent).is_balanced() }
   }
-
-  claim every at in 0..plan.rows.size { is_balance_of(result[at].balance, plan, at) }
 
   claim every at in 0..plan.rows.size {
     (result[at].tips() or result[at].is_thin())
       == any percent in 0..100 { not is_well_inside(stance_during(plan, at, percent)) }
   }
 
-  // No row passes as having no trouble if the weight comes near the outline at any moment.
-  claim every at in 0..plan.rows.size, percent in 0..100 {
-    if is_clear(result[at]) { is_well_inside(stance_during(plan, at, percent)) }
-  }
-
+  // Dragging.
   claim every at in 0..plan.rows.size { result[at].dragging == drag.dragging_feet(plan)[at] }
 
-  claim every at in 0..plan.rows.size {
-    flags_limits(result[at].outside_limits, plan, plan.rows[at])
-  }
+  // Speed and limits. The walk repeats, so the last row has to get back to the first in time.
+  claim flags_joints(result, plan)
 
   dragging = drag.dragging_feet(plan)
   List.filled_by(plan.rows.size, at => review_row(plan, at, dragging[at]))
