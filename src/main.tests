@@ -5,6 +5,7 @@ import extra/tui
 import server/scenarios {
   HostProcess, becomes_true, read_file, run_command, start_command, wait, write_file,
 }
+import ./keystrokes { down, up }
 import ./plan { Plan }
 
 pub fn screen(program: HostProcess) -> Text {
@@ -57,6 +58,22 @@ pub fn export_after(program: HostProcess, keys: Str) -> List<Text> {
 
 // The program wrote this before it knew of sag.
 pub const saved_before_sag: [u8] = embed "saved_before_sag.json"
+
+test "the example in README.md goes from entering a robot to its export" with scenarios {
+  on_machine(() => {
+    program = start()
+    press(program, "\t28\ra{down}62\ra{down}90\ra{up.repeat(6)}75\r", "its center forward, mm   75")
+    press(program, "g\r", "Made 8 rows of 100 ms, but this walk has trouble.")
+    press(program, "t", "99% of the way from row 3 to 4")
+    press(program, "g{down}20\r\r", "8 rows in 800 ms  no trouble")
+    press(program, "e", "Exported 8 rows to motors.csv.")
+    expect finish(program) == 0
+      and exported_rows()[..2] == [
+        "100,1533,1500,1489,1467,1500,1500,1533,1500,1522,1533,1500,1522,1467,1500,1500,1533,1500,1489",
+        "100,1511,1711,1311,1478,1500,1500,1511,1711,1322,1511,1500,1511,1478,1711,1311,1511,1500,1489",
+      ]
+  })
+}
 
 test "a new file starts as the sample, and isn't written until something changes" with scenarios {
   on_machine(() => {
